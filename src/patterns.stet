@@ -1,0 +1,112 @@
+// The path in an Allow or Disallow line. A `*` stands for any run of characters, and a final `$`
+// for the end of the page's path.
+
+import ./escapes
+
+pub data Pattern {
+  prefix: List<u8>,        // what comes before the first `*`
+  pieces: List<List<u8>>,  // what follows each `*`
+  is_anchored: Bool,       // it ends in `$`
+}
+
+// Splits at the wildcards before it decodes anything, so that %2A and %24 stay ordinary characters.
+pub fn Pattern.new(written: [u8]) -> Pattern {
+  parts = (written.strip_suffix("$") else written).split_in("*")
+  Pattern {
+    prefix: escapes.normalize(parts[0]),
+    pieces: parts[1..].map(part => escapes.normalize(part)),
+    is_anchored: written.ends_with("$"),
+  }
+}
+
+// The length by which rules are ranked: the bytes of the normal spelling, with its `*` and `$`.
+pub fn Pattern.length(self) -> Int {
+  @prefix.size + @pieces.sum(piece => 1 + piece.size) + (if @is_anchored { 1 } else { 0 })
+}
+
+// True if there's any way to lay the pieces on the text, in order and without overlap.
+spec fn can_place(pieces: [List<u8>], text: [u8], is_anchored: Bool) -> Bool {
+  if pieces.is_empty() { return not is_anchored or text.is_empty() }
+  any at in 0..text.size + 1 {
+    appears_at(text, pieces[0], at)
+      and can_place(pieces[1..], text[at + pieces[0].size..], is_anchored)
+  }
+}
+
+pub spec fn Pattern.describes(self, path: [u8]) -> Bool {
+  path.starts_with(@prefix) and can_place(@pieces, path[@prefix.size..], @is_anchored)
+}
+
+// Takes a normalized path. The earliest place for a piece leaves the most room for the rest, so
+// there's no need to backtrack, and many wildcards can't make this slow.
+pub fn Pattern.matches(self, path: [u8]) -> Bool {
+  claim result == @describes(path)
+
+  if not path.starts_with(@prefix) { return false }
+  var rest = path[@prefix.size..]
+  for index, piece in @pieces {
+    invariant @describes(path) == can_place(@pieces[index..], rest, @is_anchored)
+
+    if @is_anchored and index == @pieces.size - 1 {
+      proof last_piece_ends_text(@pieces[index..], rest)
+      return rest.ends_with(piece)
+    }
+
+    at = rest.find_bytes(piece) else return false
+    proof earliest_place_is_enough(@pieces[index..], rest, at, @is_anchored)
+    rest = rest[at + piece.size..]
+  }
+
+  not @is_anchored or rest.is_empty()
+}
+
+proof fn last_piece_ends_text(pieces: [List<u8>], text: [u8]) {
+  require pieces.size == 1
+  claim can_place(pieces, text, true) == text.ends_with(pieces[0])
+
+  at = text.size - pieces[0].size
+  prove text.ends_with(pieces[0]) == appears_at(text, pieces[0], at)
+  prove every end in 0..text.size + 1 {
+    can_place(pieces[1..], text[end..], true) == (end == text.size)
+  }
+}
+
+proof fn more_room_never_hurts(
+  pieces: [List<u8>],
+  text: [u8],
+  early: Int,
+  late: Int,
+  is_anchored: Bool,
+) {
+  require pieces.size > 0 or not is_anchored
+  claim if 0 <= early <= late <= text.size and can_place(pieces, text[late..], is_anchored) {
+    can_place(pieces, text[early..], is_anchored)
+  }
+
+  if pieces.size > 0 and 0 <= early <= late <= text.size {
+    prove every at in 0..text.size - late + 1 {
+      if appears_at(text[late..], pieces[0], at) {
+        appears_at(text[early..], pieces[0], at + late - early)
+          and text[early..][at + late - early + pieces[0].size..]
+            == text[late..][at + pieces[0].size..]
+      }
+    }
+  }
+}
+
+proof fn earliest_place_is_enough(pieces: [List<u8>], text: [u8], first: Int, is_anchored: Bool) {
+  require pieces.size > (if is_anchored { 1 } else { 0 })
+  require appears_at(text, pieces[0], first)
+  require every at in 0..first { not appears_at(text, pieces[0], at) }
+  claim can_place(pieces, text, is_anchored)
+    == can_place(pieces[1..], text[first + pieces[0].size..], is_anchored)
+
+  size = pieces[0].size
+  prove every at in first..text.size - size + 1 {
+    if can_place(pieces[1..], text[at + size..], is_anchored) {
+      can_place(pieces[1..], text[first + size..], is_anchored)
+    }
+  } by {
+    more_room_never_hurts(pieces[1..], text, first + size, at + size, is_anchored)
+  }
+}
