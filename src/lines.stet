@@ -1,0 +1,47 @@
+// Splits a robots.txt file into its lines, and each line into `field: value # comment`.
+
+pub table Field  | title: Str {
+  user_agent     | "User-agent"
+  allow          | "Allow"
+  disallow       | "Disallow"
+  // The rest have no bearing on a verdict. They're listed so that they aren't taken for mistakes.
+  sitemap        | "Sitemap"
+  crawl_delay    | "Crawl-delay"
+  host           | "Host"
+  clean_param    | "Clean-param"
+  request_rate   | "Request-rate"
+  visit_time     | "Visit-time"
+  content_signal | "Content-Signal"
+  content_usage  | "Content-Usage"
+}
+
+// A line is kept as bytes, since old files are often in Latin-1.
+pub data Line { number: Int, bytes: List<u8> }
+
+// A line may end in LF, CR LF or CR. Drops a byte-order mark, and the blanks around each line.
+pub fn split(file: [u8]) -> List<Line> {
+  text = (file.strip_prefix("\u{feff}") else file).replace("\r\n", "\n")
+  var lines = List<Line>()
+  for index, bytes in text.split_in(ascii_set("\r\n")) {
+    lines.push(Line { number: index + 1, bytes: bytes.trim() })
+  }
+
+  lines
+}
+
+// The line without its comment.
+pub fn Line.content(self) -> [u8] { @bytes.cut('#').0.trim() }
+
+// What comes before the colon, or none if there's no colon.
+pub fn Line.field_name(self) -> [u8]? {
+  (name, some(_)) = @content().cut(':') else return none
+  name.trim()
+}
+
+pub fn Line.field(self) -> Field? {
+  name = try @field_name()
+  Field.all.first_where(field => name.equals_no_case_ascii(field.title))
+}
+
+// What comes after the colon, which is nothing if there's no colon.
+pub fn Line.value(self) -> [u8] { (@content().cut(':').1 else []).trim() }
