@@ -1,0 +1,65 @@
+// Judges a page by the Allow and Disallow lines that apply to one crawler.
+
+import ./lines { Line }
+import ./patterns { Pattern }
+
+pub type Verdict = open | closed
+
+// What a rule says, wherever it stands and however it's spelled.
+pub data Directive { verdict: Verdict, pattern: Pattern }
+
+pub data Rule { directive: Directive, line: Line }
+
+// Returns none for any other line, and for an Allow or Disallow with no path, which says nothing.
+pub fn Rule.parse(line: Line) -> Rule? {
+  verdict: Verdict = match try line.field() {
+    :allow => :open
+    :disallow => :closed
+    else => return none
+  }
+
+  if line.value().is_empty() { return none }
+  Rule { directive: Directive { verdict, pattern: Pattern(line.value()) }, line }
+}
+
+pub fn Rule.matches(self, path: [u8]) -> Bool { @directive.pattern.matches(path) }
+
+pub fn Directive.outranks(self, other: Directive) -> Bool {
+  length = @pattern.length()
+  other_length = other.pattern.length()
+  length > other_length
+    or (length == other_length and @verdict is :open and other.verdict is :closed)
+}
+
+// Of several rules that rank the same, this returns the first.
+pub fn deciding_rule(rules: [Rule], path: [u8]) -> read Rule? {
+  claim (result is none) == every rule in rules { not rule.directive.pattern.describes(path) }
+  claim if result is some(winner) {
+    rules.has(winner) and winner.directive.pattern.describes(path)
+  }
+
+  // No matching rule is longer, and a page is never closed against an Allow that's as long.
+  claim if result is some(Rule { directive: winner, .. }) {
+    every rule in rules {
+      if rule.directive.pattern.describes(path) {
+        if winner.verdict is :closed and rule.directive.verdict is :open {
+          rule.directive.pattern.length() < winner.pattern.length()
+        } else {
+          rule.directive.pattern.length() <= winner.pattern.length()
+        }
+      }
+    }
+  }
+
+  var best: Size? = none
+  for index, rule in rules {
+    if not rule.matches(path) { continue }
+    if best is some(at) and not rule.directive.outranks(rules[at].directive) { continue }
+    best = index
+  }
+
+  rules[try best]
+}
+
+// A page that no rule matches is open.
+pub fn verdict(deciding: read Rule?) -> Verdict { deciding?.directive.verdict else :open }
