@@ -1,0 +1,20 @@
+// Crawlers' names, as User-agent lines give them.
+
+// Names are the same in any case, so compare crawlers by `key`, and only show `name`.
+pub type Crawler { pub readonly name: Text, pub readonly key: Text }
+
+// This also stands for every crawler that a file doesn't name.
+pub const general = Crawler { name: "*", key: "*" }
+
+// RFC 9309 has no digits or dots in a name, but MJ12bot and archive.org_bot do.
+const name_bytes = ascii_set_where(c => c is 'a'..='z' | 'A'..='Z' | '0'..='9' | '-' | '_' | '.')
+
+// Reads the name at the start of the text, so `Googlebot/2.1` is Googlebot.
+pub fn Crawler.parse(text: [u8]) -> Crawler? {
+  if text.words().first() == "*" { return general }
+  name = text[..text.skip(0, name_bytes)].trim_chars(".").utf8_lossy()
+  if name.is_empty() { return none }
+  Crawler { key: name.lower_ascii(), name }
+}
+
+pub fn Crawler.is_general(self) -> Bool { @key == general.key }
