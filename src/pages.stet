@@ -1,0 +1,60 @@
+// A site's page list, which has a path or a whole URL on each line.
+
+import url
+import ./escapes
+import ./lines
+
+pub data Page {
+  listed: Text,    // as the list has it
+  path: List<u8>,  // the normalized path and query, which rules are matched against
+}
+
+pub type Problem = not_a_page(line_number: Int) | no_pages
+
+pub Problem is Shown {
+  fn text(self) -> LogLine {
+    match self {
+      :not_a_page(line_number) => "line {line_number}: expected one /path or http(s) URL, in UTF-8"
+      :no_pages => "it lists no pages"
+    }
+  }
+}
+
+// What follows a URL's host. `url.parse` would refuse the spaces, accents and stray % of real
+// lists.
+fn after_host(address: Str) -> Str? {
+  (scheme, some(rest)) = address.cut_text("://") else return none
+  host_size = rest.find_in(ascii_set("/?")) else rest.size
+  if host_size == 0 or scheme.lower_ascii() is not "http" | "https" { return none }
+  rest[host_size..]
+}
+
+// Works out what a crawler would ask the server for.
+pub fn Page.parse(listed: Str) -> Page? {
+  if listed.bytes.any(byte => byte < ' ') { return none }
+  address = listed.cut('#').0
+  (path, query) =
+    (if address.starts_with("/") { address } else { try after_host(address) }).cut('?')
+
+  var request = if path.is_empty() { "/" } else { url.remove_dot_segments(path) }
+  if query is some(text) { request.add("?{text}") }
+  Page { listed, path: escapes.normalize(request) }
+}
+
+// Keeps only the first spelling of a page that's listed twice.
+pub fn parse_list(file: [u8]) -> List<Page> {
+  var pages = List<Page>(), seen = Set<List<u8>>()
+  for line in lines.split(file) {
+    if line.content().is_empty() { continue }
+    text = line.bytes.utf8() else fail Problem.not_a_page(line.number)
+    page = Page.parse(text) else fail Problem.not_a_page(line.number)
+
+    // No rule applies to /robots.txt itself.
+    if page.path == "/robots.txt" or seen.has(page.path) { continue }
+    seen.add(page.path)
+    pages.push(page)
+  }
+
+  if pages.is_empty() { fail Problem.no_pages }
+  pages
+}

@@ -1,0 +1,30 @@
+fn path_of(listed: Str) -> Text? { Page.parse(listed).map(page => page.path.utf8_lossy()) }
+
+test "a page is judged by its path and query" {
+  expect path_of(each("/a?b=c", "https://x.example/a?b=c#d", "HTTP://x.example:80/a?b=c"))
+    == "/a?b=c"
+  expect path_of(each("https://x.example", "https://x.example#a/b")) == "/"
+  expect path_of("https://x.example?to=/a") == "/?to=/a"
+  expect path_of("/a?") == "/a?"
+  expect path_of("/go?to=https://y.example/b") == "/go?to=https://y.example/b"
+  expect path_of("https://münchen.example/a é") == "/a%20%C3%A9"
+}
+
+test "dot segments are resolved in the path alone" {
+  expect path_of("/a/../b/./c?d=/../e") == "/b/c?d=/../e"
+}
+
+test "a list may have blank lines, comments and repeats" {
+  expect parse_list("\u{feff}# pages\r\n/é\n\n /b \n/%c3%a9\n/robots.txt").map(page => page.listed)
+    == ["/é", "/b"]
+}
+
+test "a line that isn't a page is refused" {
+  line = each("about", "x.example/a", "ftp://x.example/a", "https:///a", "/a\t200", "<urlset>")
+  expect parse_list("/\n{line}") fails :not_a_page(2)
+  expect parse_list(['/', 0xe9]) fails :not_a_page(1)
+}
+
+test "an empty list is refused, since it would hide every change" {
+  expect parse_list(each("", "# to do\n")) fails :no_pages
+}
