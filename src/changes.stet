@@ -1,0 +1,62 @@
+// Finds the pages whose verdict an edit changes for one crawler, and the rule that's responsible.
+
+import ./pages { Page }
+import ./rules { Directive, Rule, Verdict, deciding_rule, verdict }
+
+// A rule can be gained or lost without its line being touched, if the crawler changes groups.
+pub type Cause = gained_rule | lost_rule
+
+// A page, and the rule that decides it before and after the edit.
+pub data Change { page: read Page, before: read Rule?, after: read Rule?, cause: Cause }
+
+pub fn Change.responsible_rule(self) -> read Rule? {
+  match @cause {
+    :gained_rule => @after
+    :lost_rule => @before
+  }
+}
+
+spec fn includes(version: [Rule], directive: Directive) -> Bool {
+  any rule in version { rule.directive == directive }
+}
+
+fn directives(version: [Rule]) -> Set<Directive> { Set.of(version.map(rule => rule.directive)) }
+
+pub fn find(old_rules: [Rule], proposed_rules: [Rule], listed: [Page]) -> List<Change> {
+  // Every page whose verdict changes is found, once and in order, and no other is.
+  claim result.map(change => change.page) == listed.filter(
+    page => verdict(deciding_rule(old_rules, page.path))
+      != verdict(deciding_rule(proposed_rules, page.path))
+  )
+
+  claim every change in result {
+    change.before == deciding_rule(old_rules, change.page.path)
+      and change.after == deciding_rule(proposed_rules, change.page.path)
+  }
+
+  // Some rule is always blamed, and never one that the crawler has in both versions.
+  claim every change in result {
+    change.responsible_rule() is some(rule) and match change.cause {
+      :gained_rule => proposed_rules.has(rule) and not includes(old_rules, rule.directive)
+      :lost_rule => old_rules.has(rule) and not includes(proposed_rules, rule.directive)
+    }
+  }
+
+  old_directives = directives(old_rules)
+  var found = List<Change>()
+  for page in listed {
+    before = deciding_rule(old_rules, page.path)
+    after = deciding_rule(proposed_rules, page.path)
+    if verdict(before) == verdict(after) { continue }
+
+    is_gained = after is some(rule) and not old_directives.has(rule.directive)
+    found.push(Change {
+      page,
+      before,
+      after,
+      cause: if is_gained { :gained_rule } else { :lost_rule },
+    })
+  }
+
+  found
+}
