@@ -18,3 +18,13 @@ pub fn Crawler.parse(text: [u8]) -> Crawler? {
 }
 
 pub fn Crawler.is_general(self) -> Bool { @key == general.key }
+
+// Keeps the first spelling of each name.
+pub fn without_repeats(all: [Crawler]) -> List<Crawler> {
+  var by_key = Map<Text, Crawler>()
+  for crawler in all {
+    if not by_key.has(crawler.key) { by_key[crawler.key] = crawler }
+  }
+
+  by_key.values()
+}

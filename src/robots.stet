@@ -42,6 +42,22 @@ pub fn Group.names(self, crawler: Crawler) -> Bool {
 
 pub fn Robots.names(self, crawler: Crawler) -> Bool { @groups.any(group => group.names(crawler)) }
 
+pub fn Robots.agents(self) -> List<Agent> { @groups.flat_map(group => group.agents) }
+
+// The name on the groups that a crawler follows.
+fn Robots.followed_name(self, crawler: Crawler) -> Crawler {
+  if @names(crawler) { crawler } else { crawlers.general }
+}
+
+// The User-agent line through which one of a crawler's rules reaches it.
+pub fn Robots.agent_above(self, rule: Rule, crawler: Crawler) -> read Agent? {
+  followed = @followed_name(crawler)
+  group = try @groups.first_where(
+    group => group.rules.last() is some(last) and last.line.number >= rule.line.number
+  )
+  group.agents.first_where(agent => agent.crawler.key == followed.key)
+}
+
 // True if some group has both the rule and a User-agent line with this key.
 spec fn Robots.lists_under(self, key: Str, rule: Rule) -> Bool {
   any group in @groups {
@@ -63,7 +79,7 @@ pub fn Robots.rules_for(self, crawler: Crawler) -> List<Rule> {
     every rule: Rule { result.has(rule) == @lists_under("*", rule) }
   }
 
-  followed = if @names(crawler) { crawler } else { crawlers.general }
+  followed = @followed_name(crawler)
   var combined = List<Rule>()
   for group in @groups {
     if group.names(followed) { combined.extend(group.rules) }

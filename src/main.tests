@@ -1,0 +1,93 @@
+import server/scenarios { CommandResult, run_command }
+
+// Runs a test on a machine with one site, sites/a.
+fn with_site(old_text: Str, proposed_text: Str, page_list: Str, scene: fn()) {
+  files: [(Str, [u8])] = [
+    ("sites/a/old.txt", old_text),
+    ("sites/a/proposed.txt", proposed_text),
+    ("sites/a/pages.txt", page_list),
+  ]
+
+  scenarios.run(main, autostart: false, files: files, scene)
+}
+
+const general_only = "User-agent: *\nDisallow: /admin\n"
+
+const with_googlebot =
+  "User-agent: *\nDisallow: /admin\n\nUser-agent: Googlebot\nDisallow: /*.pdf$ # big\n"
+
+const some_pages = "/\n/admin\n/menu.pdf\nhttps://a.example/admin/users\n"
+
+test "an edit that changes nothing exits with 0" with scenarios {
+  with_site(general_only, "# tidied\n{general_only}", some_pages, () => {
+    expect run_command(each("sites", "sites/a")) == CommandResult {
+      stdout: """
+        sites/a (4 pages)
+          no verdict changes
+
+        1 site audited: 0 verdicts changed (0 closed, 0 opened).
+
+        """,
+    }
+  })
+}
+
+test "a crawler that gets its own group loses the general rules" with scenarios {
+  with_site(general_only, with_googlebot, some_pages, () => {
+    expect run_command("sites") == CommandResult {
+      exit_code: 1,
+      stdout: """
+        sites/a (4 pages)
+          Googlebot (now has its own group, so the * rules don't apply to it)
+            OPENS 2 pages because old.txt:2 no longer applies
+              was: old.txt:2  Disallow: /admin  (under User-agent: *, line 1)
+              now: no rule matches
+                /admin
+                https://a.example/admin/users
+            CLOSES 1 page because proposed.txt:5 now applies
+              was: no rule matches
+              now: proposed.txt:5  Disallow: /*.pdf$  (under User-agent: Googlebot, line 4)
+                /menu.pdf
+
+        1 site audited: 3 verdicts changed (1 closed, 2 opened).
+
+        """,
+    }
+  })
+}
+
+test "a crawler that loses its group follows the general rules" with scenarios {
+  with_site(with_googlebot, general_only, some_pages, () => {
+    output = run_command("sites").stdout
+    expect output.contains("Googlebot (no longer has its own group, so the * rules apply to it)")
+    expect output.contains("CLOSES 2 pages because proposed.txt:2 now applies")
+  })
+}
+
+test "what can't be read is reported, and the rest is still audited" with scenarios {
+  with_site("", general_only, some_pages, () => {
+    scenarios.write_file("sites/0/old.txt", "")
+    result = run_command("nowhere sites")
+    expect result.exit_code == 2
+    expect result.stderr.lines() == [
+      "robots-audit: nowhere: no such file or folder",
+      "robots-audit: sites/0/proposed.txt: no such file or folder",
+    ]
+
+    expect result.stdout.contains("1 site audited: 2 verdicts changed (2 closed, 0 opened)")
+    expect result.stdout.ends_with(" 2 couldn't be read.\n")
+  })
+}
+
+test "a file can't send control codes to the terminal" with scenarios {
+  with_site("", "User-agent: *\nDisallow:\t/\u{1b}c", "/%1Bc", () => {
+    expect run_command("sites").stdout.contains("Disallow: /\u{fffd}c")
+  })
+}
+
+test "a folder is required" with scenarios {
+  with_site("", "", "/", () => {
+    expect run_command("").exit_code == 2
+    expect run_command("--help").stdout.contains("proposed.txt")
+  })
+}

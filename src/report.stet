@@ -1,0 +1,114 @@
+// Audits a site and prints what it finds, a crawler at a time.
+
+import printf
+import ./changes { Change }
+import ./crawlers { Crawler }
+import ./lines { Line }
+import ./robots { Robots }
+import ./rules { Rule, verdict }
+import ./sites { Site, SiteFile }
+
+// A verdict is for one page and one crawler, so a page may be counted several times.
+pub data Totals { audited_sites: Int = 0, unreadable: Int = 0, opened: Int = 0, closed: Int = 0 }
+
+pub fn Totals.summary(self) -> Text {
+  var summary = "{@audited_sites.with_noun("site", "sites")} audited: "
+  summary.add("{(@opened + @closed).with_noun("verdict", "verdicts")} changed ")
+  summary.add("({@closed.with_commas()} closed, {@opened.with_commas()} opened).")
+  if @unreadable > 0 {
+    summary.add(" {@unreadable.with_commas()} couldn't be read.")
+  }
+
+  summary
+}
+
+// The files come from the web, so nothing in them may act on the terminal.
+fn print(depth: Size, text: Str) {
+  Console.print("  ".repeat(depth) + printf.replace_control_chars(text.replace("\t", " ")))
+}
+
+// One side of the edit.
+type Version { file: SiteFile, robots: Robots }
+
+fn Version.place(self, line: Line) -> Text { "{@file.file_name}:{line.number}" }
+
+fn Version.explain(self, deciding: read Rule?, crawler: Crawler) -> Text {
+  rule = deciding else return "no rule matches"
+  agent =
+    @robots.agent_above(rule, crawler) else panic("a crawler's rule is in a group that it follows")
+  group = "User-agent: {agent.crawler.name}, line {agent.line.number}"
+  "{@place(rule.line)}  {rule.line.content().utf8_lossy()}  (under {group})"
+}
+
+type Edit { before: Version, after: Version }
+
+// Every crawler that either version names, and then all the others as one.
+fn Edit.crawlers(self) -> List<Crawler> {
+  named = (@before.robots.agents() + @after.robots.agents())
+    .map(agent => agent.crawler)
+    .filter(crawler => not crawler.is_general())
+  crawlers.without_repeats(named).sorted_by(crawler => crawler.key) + [crawlers.general]
+}
+
+table change_of_group(was_named: Bool, is_named: Bool) -> Str {
+  false | true  => " (now has its own group, so the * rules don't apply to it)"
+  true  | false => " (no longer has its own group, so the * rules apply to it)"
+  _     | _     => ""
+}
+
+fn Edit.heading(self, crawler: Crawler) -> Text {
+  if crawler.is_general() { return "* (every crawler that neither file names)" }
+  crawler.name + change_of_group(@before.robots.names(crawler), @after.robots.names(crawler))
+}
+
+fn Edit.print_reason(self, crawler: Crawler, change: Change, page_count: Int) {
+  responsible = change.responsible_rule() else panic("every change has a responsible rule")
+  cause = match change.cause {
+    :gained_rule => "{@after.place(responsible.line)} now applies"
+    :lost_rule => "{@before.place(responsible.line)} no longer applies"
+  }
+
+  effect = if verdict(change.after) is :open { "OPENS" } else { "CLOSES" }
+  print(2, "{effect} {page_count.with_noun("page", "pages")} because {cause}")
+  print(3, "was: {@before.explain(change.before, crawler)}")
+  print(3, "now: {@after.explain(change.after, crawler)}")
+}
+
+// Pages that the same two lines decide are listed together.
+fn Edit.print_changes(self, crawler: Crawler, found: [Change]) {
+  var by_lines = Map<(Int?, Int?), List<Size>>()
+  for index, change in found {
+    by_lines.get_or_insert((change.before?.line.number, change.after?.line.number), []).push(index)
+  }
+
+  print(1, @heading(crawler))
+  for _, indexes in by_lines {
+    @print_reason(crawler, found[indexes[0]], indexes.size)
+    for index in indexes { print(4, found[index].page.listed) }
+  }
+}
+
+pub fn audit(name: Str, site: Site, edit totals: Totals) {
+  proposal = Edit {
+    before: Version { file: :old_robots, robots: Robots.parse(site.old_lines) },
+    after: Version { file: :proposed_robots, robots: Robots.parse(site.proposed_lines) },
+  }
+
+  print(0, "{name} ({site.pages.size.with_noun("page", "pages")})")
+  var has_changes = false
+  for crawler in proposal.crawlers() {
+    old_rules = proposal.before.robots.rules_for(crawler)
+    proposed_rules = proposal.after.robots.rules_for(crawler)
+    found = changes.find(old_rules, proposed_rules, site.pages)
+    if found.is_empty() { continue }
+
+    has_changes = true
+    proposal.print_changes(crawler, found)
+    totals.opened += found.count(change => verdict(change.after) is :open)
+    totals.closed += found.count(change => verdict(change.after) is :closed)
+  }
+
+  if not has_changes { print(1, "no verdict changes") }
+  print(0, "")
+  totals.audited_sites += 1
+}
