@@ -15,7 +15,7 @@ Options is cli.Cli { folders as "FOLDER" }
 
 fn exit_code(totals: Totals) -> u8 {
   if totals.unreadable > 0 { return 2 }
-  if totals.opened > 0 or totals.closed > 0 { 1 } else { 0 }
+  if totals.opened > 0 or totals.closed > 0 or totals.proposed_warnings > 0 { 1 } else { 0 }
 }
 
 fn report_unreadable(problem: Unreadable, edit totals: Totals) {

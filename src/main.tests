@@ -25,7 +25,7 @@ test "an edit that changes nothing exits with 0" with scenarios {
         sites/a (4 pages)
           no verdict changes
 
-        1 site audited: 0 verdicts changed (0 closed, 0 opened).
+        1 site audited: 0 verdicts changed (0 closed, 0 opened), 0 warnings in proposed files.
 
         """,
     }
@@ -49,7 +49,7 @@ test "a crawler that gets its own group loses the general rules" with scenarios 
               now: proposed.txt:5  Disallow: /*.pdf$  (under User-agent: Googlebot, line 4)
                 /menu.pdf
 
-        1 site audited: 3 verdicts changed (1 closed, 2 opened).
+        1 site audited: 3 verdicts changed (1 closed, 2 opened), 0 warnings in proposed files.
 
         """,
     }
@@ -61,6 +61,30 @@ test "a crawler that loses its group follows the general rules" with scenarios {
     output = run_command("sites").stdout
     expect output.contains("Googlebot (no longer has its own group, so the * rules apply to it)")
     expect output.contains("CLOSES 2 pages because proposed.txt:2 now applies")
+  })
+}
+
+test "both files' mistakes are shown, and only the proposal's fail the audit" with scenarios {
+  misspelled = "{general_only}Disalow: /menu\n"
+  with_site(general_only, misspelled, some_pages, () => {
+    expect run_command("sites") == CommandResult {
+      exit_code: 1,
+      stdout: """
+        sites/a (4 pages)
+          no verdict changes
+          warning: proposed.txt:3  Disalow: /menu
+            misspelled field, so the line is ignored. Did you mean Disallow?
+
+        1 site audited: 0 verdicts changed (0 closed, 0 opened), 1 warning in proposed files.
+
+        """,
+    }
+
+    scenarios.write_file("sites/a/old.txt", misspelled)
+    scenarios.write_file("sites/a/proposed.txt", general_only)
+    mended = run_command("sites")
+    expect mended.exit_code == 0
+    expect mended.stdout.contains("warning: old.txt:3  Disalow: /menu")
   })
 }
 

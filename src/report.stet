@@ -7,14 +7,22 @@ import ./lines { Line }
 import ./robots { Robots }
 import ./rules { Rule, verdict }
 import ./sites { Site, SiteFile }
+import ./warnings { Warning }
 
 // A verdict is for one page and one crawler, so a page may be counted several times.
-pub data Totals { audited_sites: Int = 0, unreadable: Int = 0, opened: Int = 0, closed: Int = 0 }
+pub data Totals {
+  audited_sites: Int = 0,
+  unreadable: Int = 0,
+  opened: Int = 0,
+  closed: Int = 0,
+  proposed_warnings: Int = 0,
+}
 
 pub fn Totals.summary(self) -> Text {
   var summary = "{@audited_sites.with_noun("site", "sites")} audited: "
   summary.add("{(@opened + @closed).with_noun("verdict", "verdicts")} changed ")
-  summary.add("({@closed.with_commas()} closed, {@opened.with_commas()} opened).")
+  summary.add("({@closed.with_commas()} closed, {@opened.with_commas()} opened), ")
+  summary.add("{@proposed_warnings.with_noun("warning", "warnings")} in proposed files.")
   if @unreadable > 0 {
     summary.add(" {@unreadable.with_commas()} couldn't be read.")
   }
@@ -38,6 +46,13 @@ fn Version.explain(self, deciding: read Rule?, crawler: Crawler) -> Text {
     @robots.agent_above(rule, crawler) else panic("a crawler's rule is in a group that it follows")
   group = "User-agent: {agent.crawler.name}, line {agent.line.number}"
   "{@place(rule.line)}  {rule.line.content().utf8_lossy()}  (under {group})"
+}
+
+fn Version.print_warnings(self, found: [Warning]) {
+  for warning in found {
+    print(1, "warning: {@place(warning.line)}  {warning.line.bytes.utf8_lossy()}")
+    print(2, warning.mistake.message())
+  }
 }
 
 type Edit { before: Version, after: Version }
@@ -109,6 +124,12 @@ pub fn audit(name: Str, site: Site, edit totals: Totals) {
   }
 
   if not has_changes { print(1, "no verdict changes") }
+
+  // The old file's mistakes help to explain its verdicts, but only the proposal's need mending.
+  proposal.before.print_warnings(warnings.find(site.old_lines))
+  proposed_warnings = warnings.find(site.proposed_lines)
+  proposal.after.print_warnings(proposed_warnings)
   print(0, "")
+  totals.proposed_warnings += proposed_warnings.size
   totals.audited_sites += 1
 }

@@ -1,0 +1,45 @@
+fn mistakes(file: Str) -> List<(Int, Mistake)> {
+  find(lines.split(file)).map(warning => (warning.line.number, warning.mistake))
+}
+
+// The mistakes in one line of a group that's otherwise sound.
+fn mistakes_in(line: Str) -> List<Mistake> {
+  mistakes("User-agent: *\nAllow: /\n{line}").map(((_, mistake)) => mistake)
+}
+
+test "sound lines get no warning" {
+  expect mistakes_in(each("", "# Disalow: /", "DISALLOW:", "allow : *.js", "Crawl-delay: 5")) == []
+  expect mistakes_in(each("Sitemap: https://a.example/map.xml", "Host: a.example")) == []
+  expect mistakes_in("User-agent: " + each("*", "MJ12bot", "Googlebot/2.1", "Googlebot*")) == []
+}
+
+test "a misspelled field gets a suggestion" {
+  expect mistakes_in(each("Disalow", "DISSALOW", "Diasllow", "Disallowed") + ": /")
+    == [:misspelled(:disallow)]
+  expect mistakes_in(each("Useragent", "User agent", "User-agnet", "\u{feff}User-agent") + ": a")
+    == [:misspelled(:user_agent)]
+  expect mistakes_in("Alow: /") == [:misspelled(:allow)]
+  expect mistakes_in("Site-map: /a") == [:misspelled(:sitemap)]
+}
+
+test "other ignored lines are reported too" {
+  expect mistakes_in(each("Disallow /a", "Disallow /a:b", "Disallow; /a"))
+    == [:missing_colon(:disallow)]
+  expect mistakes_in("Sitemap https://a.example/map.xml") == [:missing_colon(:sitemap)]
+  expect mistakes_in(each("Noindex: /a", "<html>", "/private", ": /a")) == [:unknown_field]
+}
+
+test "a value that can't mean what it says is reported" {
+  expect mistakes_in("Disallow: " + each("admin", "https://a.example/b")) == [:path_never_matches]
+  expect mistakes_in("User-agent:" + each("", "*bot")) == [:no_name]
+  expect mistakes_in("User-agent: Googlebot, Bingbot") == [:name_cut_short("Googlebot")]
+  expect mistakes_in(each("User-agent: a Disallow: /", "Allow: /aUser-agent: b")) == [:two_fields]
+}
+
+test "no line with content is ignored without a warning" (file: List<u8>) {
+  all = lines.split(file)
+  warned = find(all).map(warning => warning.line.number)
+  expect all.all(
+    line => line.content().is_empty() or line.field() is not none or warned.has(line.number)
+  )
+}
