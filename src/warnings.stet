@@ -12,6 +12,9 @@ pub type Mistake =
   | path_never_matches
   | no_name
   | name_cut_short(name: Text)
+  | joined_crawlers(agent_line_number: Int)
+  | joined_rules(agent_line_number: Int)
+  | rule_without_group
 
 pub data Warning { line: Line, mistake: Mistake }
 
@@ -24,6 +27,11 @@ pub fn Mistake.message(self) -> Text {
     :path_never_matches => "the path doesn't start with / or *, so it matches no page"
     :no_name => "the line names no crawler"
     :name_cut_short(name) => "only {name} is read as the crawler's name"
+    :joined_crawlers(above) =>
+      "joined groups: no Allow or Disallow since line {above}, so both crawlers share one group"
+    :joined_rules(above) =>
+      "joined groups: this starts no group, so the rules below go to the group of line {above}"
+    :rule_without_group => "no User-agent line comes before this rule, so no crawler follows it"
   }
 }
 
@@ -74,6 +82,58 @@ fn line_mistake(line: Line) -> Mistake? {
   }
 }
 
+// True for a User-agent line that's misspelled, commented out or run into the line above it.
+fn has_lost_agent(line: Line) -> Bool {
+  if line_mistake(line) is some(:misspelled(:user_agent) | :missing_colon(:user_agent)) {
+    return true
+  }
+
+  // A comment that only mentions the field goes on for more than a name.
+  lower = line.bytes.lower_ascii()
+  lower.cut_bytes("user-agent:").1 is some(rest) and rest.cut('#').0.words().count() == 1
+}
+
+// What has come since the last User-agent line. A gap is a blank line or any field but a rule. It
+// looks like the end of a group, and isn't one.
+type SinceAgent = only_comments | gap | rule
+
+fn group_warnings(file: [Line]) -> List<Warning> {
+  var found = List<Warning>(), since = SinceAgent.rule
+  var agent_line_number: Int? = none, lost_agent: Line? = none
+  for line in file {
+    match line.field() {
+      some(:user_agent) => {
+        if since is :gap and agent_line_number is some(above) {
+          found.push(Warning { line, mistake: :joined_crawlers(above) })
+        }
+
+        agent_line_number = line.number
+        since = :only_comments
+        lost_agent = none
+        continue
+      }
+      some(:allow | :disallow) => {
+        match (agent_line_number, lost_agent.take()) {
+          (none, _) => found.push(Warning { line, mistake: :rule_without_group })
+          (some(above), some(lost)) =>
+            found.push(Warning { line: lost, mistake: :joined_rules(above) })
+          else => {}
+        }
+
+        since = :rule
+      }
+      else => if since is :only_comments and not line.bytes.starts_with("#") { since = :gap }
+    }
+
+    // Commenting out one name in a list of them moves no rules.
+    if since is not :only_comments and has_lost_agent(line) { lost_agent = line }
+  }
+
+  found
+}
+
 pub fn find(file: [Line]) -> List<Warning> {
-  file.filter_map(line => line_mistake(line).map(mistake => Warning { line, mistake }))
+  single_lines =
+    file.filter_map(line => line_mistake(line).map(mistake => Warning { line, mistake }))
+  (single_lines + group_warnings(file)).sorted_by(warning => warning.line.number)
 }

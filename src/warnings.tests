@@ -43,3 +43,43 @@ test "no line with content is ignored without a warning" (file: List<u8>) {
     line => line.content().is_empty() or line.field() is not none or warned.has(line.number)
   )
 }
+
+test "crawlers with a gap but no rule between them are joined" {
+  gap = each("", "Crawl-delay: 10", "Sitemap: /map.xml")
+  expect mistakes("User-agent: *\n{gap}\nUser-agent: b\nUser-agent: c\nDisallow: /")
+    == [(3, :joined_crawlers(1))]
+}
+
+test "a group whose only rule is misspelled joins the next" {
+  expect mistakes("User-agent: a\nDisalow: /a\nUser-agent: b\nDisallow: /")
+    == [(2, :misspelled(:disallow)), (3, :joined_crawlers(1))]
+}
+
+test "a deliberate list of crawlers isn't reported, and nor are separate groups" {
+  between = each("User-agent: c", "# and", "Disallow:\n", "Allow: /\nCrawl-delay: 1\n")
+  expect mistakes("User-agent: a\n{between}\nUser-agent: b\n\nDisallow: /") == []
+}
+
+test "rules that lost their User-agent line join the group above" {
+  lost = each(
+    "User-agnet: b",
+    "User-agent b",
+    "# User-agent: b",
+    "#User-agent: b # old",
+    "Allow: /bUser-agent: b",
+  )
+  expect mistakes("User-agent: *\nAllow: /a\n{lost}\nDisallow: /\nDisallow: /c")
+      .filter(((_, mistake)) => mistake is :joined_rules(_))
+    == [(3, :joined_rules(1))]
+}
+
+test "commenting out a whole group, or one name in a list, joins nothing" {
+  expect mistakes_in("\n# User-agent: b\n# Disallow: /\n\nUser-agent: c\nDisallow: /") == []
+  expect mistakes_in("User-agent: a\n# User-agent: b\nDisallow: /") == []
+  expect mistakes_in("# User-agent: a\nUser-agent: b\nDisallow: /") == []
+  expect mistakes_in("# The User-agent: line above covers this\nDisallow: /a") == []
+}
+
+test "a rule before any group is reported" {
+  expect mistakes("Disallow: /\nUser-agent: *\nAllow: /") == [(1, :rule_without_group)]
+}
