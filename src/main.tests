@@ -88,6 +88,17 @@ test "both files' mistakes are shown, and only the proposal's fail the audit" wi
   })
 }
 
+test "a leftover line that hides the site fails the audit, though nothing changes" with scenarios {
+  staging = "User-agent: *\nDisallow: /"
+  with_site(staging, staging, some_pages, () => {
+    result = run_command("sites")
+    expect result.exit_code == 1
+    expect result.stdout.contains(
+      "proposed.txt:2  Disallow: /\n    every listed page is closed to *"
+    )
+  })
+}
+
 test "what can't be read is reported, and the rest is still audited" with scenarios {
   with_site("", general_only, some_pages, () => {
     scenarios.write_file("sites/0/old.txt", "")

@@ -59,9 +59,9 @@ type Edit { before: Version, after: Version }
 
 // Every crawler that either version names, and then all the others as one.
 fn Edit.crawlers(self) -> List<Crawler> {
-  named = (@before.robots.agents() + @after.robots.agents())
-    .map(agent => agent.crawler)
-    .filter(crawler => not crawler.is_general())
+  named = (@before.robots.named_crawlers() + @after.robots.named_crawlers()).filter(
+    crawler => not crawler.is_general()
+  )
   crawlers.without_repeats(named).sorted_by(crawler => crawler.key) + [crawlers.general]
 }
 
@@ -128,6 +128,7 @@ pub fn audit(name: Str, site: Site, edit totals: Totals) {
   // The old file's mistakes help to explain its verdicts, but only the proposal's need mending.
   proposal.before.print_warnings(warnings.find(site.old_lines))
   proposed_warnings = warnings.find(site.proposed_lines)
+    + warnings.find_hidden_site(proposal.after.robots, site.pages)
   proposal.after.print_warnings(proposed_warnings)
   print(0, "")
   totals.proposed_warnings += proposed_warnings.size

@@ -42,7 +42,9 @@ pub fn Group.names(self, crawler: Crawler) -> Bool {
 
 pub fn Robots.names(self, crawler: Crawler) -> Bool { @groups.any(group => group.names(crawler)) }
 
-pub fn Robots.agents(self) -> List<Agent> { @groups.flat_map(group => group.agents) }
+pub fn Robots.named_crawlers(self) -> List<Crawler> {
+  @groups.flat_map(group => group.agents.map(agent => agent.crawler))
+}
 
 // The name on the groups that a crawler follows.
 fn Robots.followed_name(self, crawler: Crawler) -> Crawler {

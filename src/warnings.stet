@@ -3,6 +3,9 @@
 import spelling
 import ./crawlers { Crawler }
 import ./lines { Field, Line }
+import ./pages { Page }
+import ./robots { Robots }
+import ./rules { deciding_rule, verdict }
 
 pub type Mistake =
   | misspelled(meant: Field)
@@ -15,6 +18,7 @@ pub type Mistake =
   | joined_crawlers(agent_line_number: Int)
   | joined_rules(agent_line_number: Int)
   | rule_without_group
+  | hides_site(crawler_name: Text)
 
 pub data Warning { line: Line, mistake: Mistake }
 
@@ -32,6 +36,7 @@ pub fn Mistake.message(self) -> Text {
     :joined_rules(above) =>
       "joined groups: this starts no group, so the rules below go to the group of line {above}"
     :rule_without_group => "no User-agent line comes before this rule, so no crawler follows it"
+    :hides_site(crawler_name) => "every listed page is closed to {crawler_name}"
   }
 }
 
@@ -136,4 +141,19 @@ pub fn find(file: [Line]) -> List<Warning> {
   single_lines =
     file.filter_map(line => line_mistake(line).map(mistake => Warning { line, mistake }))
   (single_lines + group_warnings(file)).sorted_by(warning => warning.line.number)
+}
+
+const search_engine_keys: List<Text> = ["googlebot", "bingbot", "*"]
+
+// A leftover `Disallow: /` that's in both versions changes no verdict, so it needs a warning of its
+// own. Other crawlers are left out, since they're often shut out on purpose.
+pub fn find_hidden_site(file: Robots, listed: [Page]) -> List<Warning> {
+  first_page = listed.first() else return []
+  crawlers.without_repeats(file.named_crawlers()).filter_map(crawler => {
+    if not search_engine_keys.has(crawler.key) { return none }
+    followed = file.rules_for(crawler)
+    if listed.any(page => verdict(deciding_rule(followed, page.path)) is :open) { return none }
+    rule = deciding_rule(followed, first_page.path) else panic("only a rule closes a page")
+    Warning { line: rule.line, mistake: :hides_site(crawler.name) }
+  })
 }

@@ -83,3 +83,15 @@ test "commenting out a whole group, or one name in a list, joins nothing" {
 test "a rule before any group is reported" {
   expect mistakes("Disallow: /\nUser-agent: *\nAllow: /") == [(1, :rule_without_group)]
 }
+
+fn hidden(file: Str) -> List<(Int, Mistake)> {
+  find_hidden_site(Robots.parse(lines.split(file)), pages.parse_list("/\n/a"))
+    .map(warning => (warning.line.number, warning.mistake))
+}
+
+test "a site that's wholly closed to a search engine is reported" {
+  name = each("*", "Googlebot", "bingbot")
+  expect hidden("User-agent: {name}\nDisallow: /\nUser-agent: {name}") == [(2, :hides_site(name))]
+  expect hidden("User-agent: {name}\nDisallow: /\nAllow: /a") == []
+  expect hidden("User-agent: GPTBot\nDisallow: /") == []
+}
