@@ -17,6 +17,20 @@ pub fn Crawler.parse(text: [u8]) -> Crawler? {
   Crawler { key: name.lower_ascii(), name }
 }
 
+pub Crawler is Shown {
+  fn text(self) -> Text { @name }
+}
+
+// On the command line, the whole text has to be a name, so that `a,b` isn't quietly taken for `a`.
+pub Crawler is FromText {
+  misfit = "must be one crawler's name, such as Googlebot, or *"
+
+  fn read(text: Str) -> Crawler? {
+    crawler = try Crawler.parse(text)
+    if crawler.name == text { crawler } else { none }
+  }
+}
+
 pub fn Crawler.is_general(self) -> Bool { @key == general.key }
 
 // Keeps the first spelling of each name.

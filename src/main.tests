@@ -99,6 +99,18 @@ test "a leftover line that hides the site fails the audit, though nothing change
   })
 }
 
+test "--crawler chooses crawlers, whether or not the files name them" with scenarios {
+  with_site("", with_googlebot, some_pages, () => {
+    output = run_command("sites --crawler Bingbot -c bingbot").stdout
+    expect output.contains("  Bingbot\n    CLOSES 2 pages") and not output.contains("Googlebot")
+    expect output.contains("2 verdicts changed")
+    expect run_command("sites -c GOOGLEBOT -c '*'").stdout.contains("3 verdicts changed")
+
+    refused = run_command("sites -c Googlebot,Bingbot")
+    expect refused.exit_code == 2 and refused.stderr.contains("must be one crawler's name")
+  })
+}
+
 test "what can't be read is reported, and the rest is still audited" with scenarios {
   with_site("", general_only, some_pages, () => {
     scenarios.write_file("sites/0/old.txt", "")

@@ -103,7 +103,8 @@ fn Edit.print_changes(self, crawler: Crawler, found: [Change]) {
   }
 }
 
-pub fn audit(name: Str, site: Site, edit totals: Totals) {
+// If no crawlers are chosen, this compares them all.
+pub fn audit(name: Str, site: Site, chosen: [Crawler], edit totals: Totals) {
   proposal = Edit {
     before: Version { file: :old_robots, robots: Robots.parse(site.old_lines) },
     after: Version { file: :proposed_robots, robots: Robots.parse(site.proposed_lines) },
@@ -111,7 +112,8 @@ pub fn audit(name: Str, site: Site, edit totals: Totals) {
 
   print(0, "{name} ({site.pages.size.with_noun("page", "pages")})")
   var has_changes = false
-  for crawler in proposal.crawlers() {
+  compared = if chosen.is_empty() { proposal.crawlers() } else { crawlers.without_repeats(chosen) }
+  for crawler in compared {
     old_rules = proposal.before.robots.rules_for(crawler)
     proposed_rules = proposal.after.robots.rules_for(crawler)
     found = changes.find(old_rules, proposed_rules, site.pages)
