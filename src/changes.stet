@@ -22,6 +22,11 @@ spec fn includes(version: [Rule], directive: Directive) -> Bool {
 
 fn directives(version: [Rule]) -> Set<Directive> { Set.of(version.map(rule => rule.directive)) }
 
+fn missing_from(version: [Rule], others: [Rule]) -> List<Rule> {
+  present = directives(version)
+  others.filter(rule => not present.has(rule.directive))
+}
+
 pub fn find(old_rules: [Rule], proposed_rules: [Rule], listed: [Page]) -> List<Change> {
   // Every page whose verdict changes is found, once and in order, and no other is.
   claim result.map(change => change.page) == listed.filter(
@@ -43,8 +48,24 @@ pub fn find(old_rules: [Rule], proposed_rules: [Rule], listed: [Page]) -> List<C
   }
 
   old_directives = directives(old_rules)
+  edited = missing_from(old_rules, proposed_rules) + missing_from(proposed_rules, old_rules)
   var found = List<Change>()
   for page in listed {
+    // Most edits touch few rules, so this spares most pages from being matched against them all.
+    if not edited.any(rule => rule.matches(page.path)) {
+      prove if deciding_rule(old_rules, page.path) is some(rule) {
+        includes(proposed_rules, rule.directive)
+      }
+
+      prove if deciding_rule(proposed_rules, page.path) is some(rule) {
+        includes(old_rules, rule.directive)
+      }
+
+      prove verdict(deciding_rule(old_rules, page.path))
+        == verdict(deciding_rule(proposed_rules, page.path))
+      continue
+    }
+
     before = deciding_rule(old_rules, page.path)
     after = deciding_rule(proposed_rules, page.path)
     if verdict(before) == verdict(after) { continue }

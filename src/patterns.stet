@@ -7,21 +7,17 @@ pub data Pattern {
   prefix: List<u8>,        // what comes before the first `*`
   pieces: List<List<u8>>,  // what follows each `*`
   is_anchored: Bool,       // it ends in `$`
+  length: Int,             // the bytes of the normal spelling with its `*` and `$`, which rank it
 }
 
 // Splits at the wildcards before it decodes anything, so that %2A and %24 stay ordinary characters.
 pub fn Pattern.new(written: [u8]) -> Pattern {
   parts = (written.strip_suffix("$") else written).split_in("*")
-  Pattern {
-    prefix: escapes.normalize(parts[0]),
-    pieces: parts[1..].map(part => escapes.normalize(part)),
-    is_anchored: written.ends_with("$"),
-  }
-}
-
-// The length by which rules are ranked: the bytes of the normal spelling, with its `*` and `$`.
-pub fn Pattern.length(self) -> Int {
-  @prefix.size + @pieces.sum(piece => 1 + piece.size) + (if @is_anchored { 1 } else { 0 })
+  prefix = escapes.normalize(parts[0])
+  pieces = parts[1..].map(part => escapes.normalize(part))
+  is_anchored = written.ends_with("$")
+  length = prefix.size + pieces.sum(piece => 1 + piece.size) + (if is_anchored { 1 } else { 0 })
+  Pattern { prefix, pieces, is_anchored, length }
 }
 
 // True if there's any way to lay the pieces on the text, in order and without overlap.

@@ -29,9 +29,9 @@ test "either side may be escaped" {
 }
 
 test "length counts * and $, and doesn't depend on spelling" {
-  expect Pattern("/*.php$").length() == 7
-  expect Pattern(each("/a", "/%61")).length() == 2
-  expect Pattern(each("/é", "/%C3%A9")).length() == 7
+  expect Pattern("/*.php$").length == 7
+  expect Pattern(each("/a", "/%61")).length == 2
+  expect Pattern(each("/é", "/%C3%A9")).length == 7
 }
 
 test "many wildcards take no longer than a few" {

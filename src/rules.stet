@@ -25,8 +25,8 @@ pub fn Rule.parse(line: Line) -> Rule? {
 pub fn Rule.matches(self, path: [u8]) -> Bool { @directive.pattern.matches(path) }
 
 pub fn Directive.outranks(self, other: Directive) -> Bool {
-  length = @pattern.length()
-  other_length = other.pattern.length()
+  length = @pattern.length
+  other_length = other.pattern.length
   length > other_length
     or (length == other_length and @verdict is :open and other.verdict is :closed)
 }
@@ -43,9 +43,9 @@ pub fn deciding_rule(rules: [Rule], path: [u8]) -> read Rule? {
     every rule in rules {
       if rule.directive.pattern.describes(path) {
         if winner.verdict is :closed and rule.directive.verdict is :open {
-          rule.directive.pattern.length() < winner.pattern.length()
+          rule.directive.pattern.length < winner.pattern.length
         } else {
-          rule.directive.pattern.length() <= winner.pattern.length()
+          rule.directive.pattern.length <= winner.pattern.length
         }
       }
     }
