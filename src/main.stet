@@ -7,7 +7,7 @@ import ./sites { Folder, Unreadable }
 
 // Shows which pages a robots.txt edit would open or close to each crawler.
 // Each FOLDER is a site, with old.txt, proposed.txt and pages.txt, or a folder of such sites.
-// Exits with 0 if there's nothing to review, 1 if there is, and 2 if a site couldn't be read.
+// Exits with 0 if there's nothing to review, 1 if there is, and 2 if the audit is incomplete.
 data Options {
   folders: Folders,
   chosen: List<Crawler>,  // compare verdicts for this crawler only
@@ -47,5 +47,9 @@ fn main() -> u8 {
   }
 
   Console.print(totals.summary())
+  if Stdout.flush() is :failed(reason) {
+    return io.report(2, "robots-audit: the report is incomplete: {reason}")
+  }
+
   exit_code(totals)
 }

@@ -1,0 +1,39 @@
+#!/bin/sh
+# Tests the built program on real files: its exit codes, links and lost output.
+set -eu
+
+audit() {
+  expected=$1
+  shift
+  code=0
+  "$PROGRAM" "$@" > out 2> err || code=$?
+  [ "$code" = "$expected" ] || { echo "$*: exited with $code, not $expected"; cat out err; exit 1; }
+}
+
+mkdir -p sites/a elsewhere
+printf '# caf\351\r\nUser-agent: *\r\nDisallow: /admin\r\n' > sites/a/old.txt
+cp sites/a/old.txt sites/a/proposed.txt
+printf '/\n/admin\n/shop\n' > sites/a/pages.txt
+audit 0 sites
+
+echo 'Disallow: /sh' >> sites/a/proposed.txt
+audit 1 sites
+grep -q 'CLOSES 1 page because proposed.txt:4 now applies' out
+
+# A link is followed within the named folder, or if it's named itself.
+cp sites/a/*.txt elsewhere
+ln -s a sites/linked
+ln -s ../elsewhere sites/outside
+ln -s gone sites/broken
+audit 1 sites/outside
+audit 2 sites
+grep -q "^2 sites audited: .* 2 couldn't be read" out
+grep -q sites/outside err
+grep -q sites/broken err
+
+# A report that was lost doesn't look like a finished audit.
+if [ -c /dev/full ]; then
+  code=0
+  "$PROGRAM" sites/a > /dev/full 2> err || code=$?
+  test "$code" = 2
+fi
