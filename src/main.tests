@@ -38,7 +38,7 @@ test "a crawler that gets its own group loses the general rules" with scenarios 
       exit_code: 1,
       stdout: """
         sites/a (4 pages)
-          Googlebot (now has its own group, so the * rules don't apply to it)
+          Googlebot (now named, so it follows only the groups that name it)
             OPENS 2 pages because old.txt:2 no longer applies
               was: old.txt:2  Disallow: /admin  (under User-agent: *, line 1)
               now: no rule matches
@@ -59,7 +59,7 @@ test "a crawler that gets its own group loses the general rules" with scenarios 
 test "a crawler that loses its group follows the general rules" with scenarios {
   with_site(with_googlebot, general_only, some_pages, () => {
     output = run_command("sites").stdout
-    expect output.contains("Googlebot (no longer has its own group, so the * rules apply to it)")
+    expect output.contains("Googlebot (no longer named, so it follows the * groups)")
     expect output.contains("CLOSES 2 pages because proposed.txt:2 now applies")
   })
 }

@@ -66,8 +66,8 @@ fn Edit.crawlers(self) -> List<Crawler> {
 }
 
 table change_of_group(was_named: Bool, is_named: Bool) -> Str {
-  false | true  => " (now has its own group, so the * rules don't apply to it)"
-  true  | false => " (no longer has its own group, so the * rules apply to it)"
+  false | true  => " (now named, so it follows only the groups that name it)"
+  true  | false => " (no longer named, so it follows the * groups)"
   _     | _     => ""
 }
 
