@@ -13,3 +13,21 @@ Where SPEC.md is silent, the program follows RFC 9309. These are the choices tha
 4. A rule matches just the pages that its `*` and `$` describe, whether a character is written plainly or escaped.
 5. Every changed verdict is reported, and no other, with a line that the edit really added or took away for that crawler.
 6. A site that couldn't be read is never passed off as unchanged, and doesn't stop the others from being audited.
+
+## Other rules
+- A rule's length is its bytes once escapes are normalized, so `%61` counts as 1 and `é` as 6. Each `*` and `$` counts as 1.
+- A reserved character differs from its escape, so `/a%2Fb` isn't `/a/b`. In a rule, `%2A` and `%24` match an ordinary `*` and `$`.
+- Paths are case-sensitive. Fields and crawlers' names aren't.
+- A name is the letters, digits, `-`, `_` and inner dots that a User-agent value starts with, so `Googlebot/2.1` is Googlebot.
+- Only an Allow or a Disallow, even an empty one, ends a group's list of crawlers. A blank line, Crawl-delay or Sitemap doesn't.
+- Groups are reported as joined if a blank line or another field, but no rule, lies between two User-agent lines, or if rules follow a User-agent line that's misspelled, commented out or run into another line.
+- There are also warnings for an unknown field, a missing colon, two fields on one line, a rule before any group, a path that can't match, and a name that's missing or only partly read.
+- The warning that every listed page is closed is only for the proposed file, and only for `*`, Googlebot and Bingbot.
+- Warnings are shown for both files, whatever `--crawler` says. Those in old.txt don't affect the exit code.
+- If the rule that now decides a page is new to the crawler, it's blamed. Otherwise the rule that used to decide is.
+- The summary counts a verdict for each page and crawler, so a page may count several times.
+- A page is judged by its path and query, with `.` and `..` resolved. Its scheme, host and fragment are ignored.
+- A page that's listed twice is judged once, and /robots.txt is left out, since no rule applies to it.
+- A site can't be read if a file is missing or has a zero byte (as UTF-16 does), or if its page list is empty or has a line that isn't a page.
+- In a folder of sites, plain files and hidden names are skipped. A link that leads out of the folder is reported as unreadable, so name it on the command line.
+- A file is read whole, though Google stops after 500 KiB.

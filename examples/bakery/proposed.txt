@@ -1,0 +1,5 @@
+User-agent: *
+Disallow: /admin/
+
+User-agent: Googlebot
+Disallow: /café/*.pdf$

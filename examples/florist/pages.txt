@@ -1,0 +1,2 @@
+https://florist.example/
+https://florist.example/admin/

@@ -1,0 +1,5 @@
+User-agent: *
+Disalow: /admin/
+
+User-agent: GPTBot
+Disallow: /
