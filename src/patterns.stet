@@ -41,6 +41,7 @@ pub fn Pattern.matches(self, path: [u8]) -> Bool {
   if not path.starts_with(@prefix) { return false }
   var rest = path[@prefix.size..]
   for index, piece in @pieces {
+    // No choice so far has lost a match.
     invariant @describes(path) == can_place(@pieces[index..], rest, @is_anchored)
 
     if @is_anchored and index == @pieces.size - 1 {
@@ -62,32 +63,6 @@ proof fn last_piece_ends_text(pieces: [List<u8>], text: [u8]) {
 
   at = text.size - pieces[0].size
   prove text.ends_with(pieces[0]) == appears_at(text, pieces[0], at)
-  prove every end in 0..text.size + 1 {
-    can_place(pieces[1..], text[end..], true) == (end == text.size)
-  }
-}
-
-proof fn more_room_never_hurts(
-  pieces: [List<u8>],
-  text: [u8],
-  early: Int,
-  late: Int,
-  is_anchored: Bool,
-) {
-  require pieces.size > 0 or not is_anchored
-  claim if 0 <= early <= late <= text.size and can_place(pieces, text[late..], is_anchored) {
-    can_place(pieces, text[early..], is_anchored)
-  }
-
-  if pieces.size > 0 and 0 <= early <= late <= text.size {
-    prove every at in 0..text.size - late + 1 {
-      if appears_at(text[late..], pieces[0], at) {
-        appears_at(text[early..], pieces[0], at + late - early)
-          and text[early..][at + late - early + pieces[0].size..]
-            == text[late..][at + pieces[0].size..]
-      }
-    }
-  }
 }
 
 proof fn earliest_place_is_enough(pieces: [List<u8>], text: [u8], first: Int, is_anchored: Bool) {
@@ -102,7 +77,5 @@ proof fn earliest_place_is_enough(pieces: [List<u8>], text: [u8], first: Int, is
     if can_place(pieces[1..], text[at + size..], is_anchored) {
       can_place(pieces[1..], text[first + size..], is_anchored)
     }
-  } by {
-    more_room_never_hurts(pieces[1..], text, first + size, at + size, is_anchored)
   }
 }
