@@ -1,11 +1,11 @@
 // Finds lines that crawlers won't read the way their author probably meant.
 
-import spelling
 import ./crawlers { Crawler }
 import ./lines { Field, Line }
 import ./pages { Page }
 import ./robots { Robots }
 import ./rules { deciding_rule, verdict }
+import ./typos { nearest_field }
 
 pub type Mistake =
   | misspelled(meant: Field)
@@ -40,23 +40,18 @@ pub fn Mistake.message(self) -> Text {
   }
 }
 
-fn nearest_field(name: [u8]) -> Field? {
-  titles = Field.all.map(field => field.title.lower_ascii())
-  Field.all[
-    try spelling.likely_meant(name.utf8_lossy().lower_ascii(), titles.map(title => title[..]))
-  ]
-}
-
 // Explains a line that has content, but no field that crawlers know.
 fn ignored_line_mistake(line: Line) -> Mistake {
-  if line.field_name() is some(name) and nearest_field(name) is some(meant) {
-    return :misspelled(meant)
-  }
-
+  // This comes first, since a colon later in the line may belong to the value.
   if line.content().words().first() is some(word)
       and not word.has(':')
+      and line.field_name() != word
       and nearest_field(word) is some(meant) {
     return :missing_colon(meant)
+  }
+
+  if line.field_name() is some(name) and nearest_field(name) is some(meant) {
+    return :misspelled(meant)
   }
 
   :unknown_field

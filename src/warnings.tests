@@ -14,7 +14,7 @@ test "sound lines get no warning" {
 }
 
 test "a misspelled field gets a suggestion" {
-  expect mistakes_in(each("Disalow", "DISSALOW", "Diasllow", "Disallowed") + ": /")
+  expect mistakes_in(each("Disalow", "Disalow ", "DISSALOW", "Diasllow", "Disallowed") + ": /")
     == [:misspelled(:disallow)]
   expect mistakes_in(each("Useragent", "User agent", "User-agnet", "\u{feff}User-agent") + ": a")
     == [:misspelled(:user_agent)]
