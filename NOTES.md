@@ -26,7 +26,7 @@ Where SPEC.md is silent, the program follows RFC 9309. These are the choices tha
 - Warnings are shown for both files, whatever `--crawler` says. Those in old.txt don't affect the exit code.
 - If the rule that now decides a page is new to the crawler, it's blamed. Otherwise the rule that used to decide is.
 - The summary counts a verdict for each page and crawler, so a page may count several times.
-- A page is judged by its path and query, with `.` and `..` resolved. Its scheme, host and fragment are ignored.
+- A page is judged by its path and query, with `.` and `..` resolved. Its scheme and host are ignored, and so is a fragment or comment, with the blanks before its `#`.
 - A page that's listed twice is judged once, and /robots.txt is left out, since no rule applies to it.
 - A site can't be read if a file is missing or has a zero byte (as UTF-16 does), or if its page list is empty or has a line that isn't a page.
 - In a folder of sites, plain files and hidden names are skipped. A link that leads out of the folder is reported as unreadable, so name it on the command line.

@@ -10,6 +10,10 @@ test "a page is judged by its path and query" {
   expect path_of("https://münchen.example/a é") == "/a%20%C3%A9"
 }
 
+test "the blanks before a comment aren't part of the page" {
+  expect path_of(each("/a # the shop", "https://x.example/a  #shop")) == "/a"
+}
+
 test "dot segments are resolved in the path alone" {
   expect path_of("/a/../b/./c?d=/../e") == "/b/c?d=/../e"
 }
