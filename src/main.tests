@@ -126,6 +126,16 @@ test "what can't be read is reported, and the rest is still audited" with scenar
   })
 }
 
+test "a stray file in a folder of sites doesn't stop them from being audited" with scenarios {
+  with_site("", general_only, some_pages, () => {
+    scenarios.write_file("sites/pages.txt", "/")
+    result = run_command("sites")
+    expect result.exit_code == 2
+    expect result.stderr == "robots-audit: sites/old.txt: no such file or folder\n"
+    expect result.stdout.contains("1 site audited: 2 verdicts changed")
+  })
+}
+
 test "a file can't send control codes to the terminal" with scenarios {
   with_site("", "User-agent: *\nDisallow:\t/\u{1b}c", "/%1Bc", () => {
     expect run_command("sites").stdout.contains("Disallow: /\u{fffd}c")

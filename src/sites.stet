@@ -17,13 +17,16 @@ pub data Folder { name: Text, path: Path }
 
 pub data Unreadable { message: Text }
 
-// A folder with any of a site's files is a site. In any other, each folder is a site unless it's
+// A folder with all of a site's files is a site. In any other, each folder is a site unless it's
 // hidden.
 pub fn find(top: Folder) -> List<Folder> {
   names = io.list_names(top.path) catch e { fail Unreadable { message: "{top.name}: {e.reason}" } }
-  if SiteFile.all.any(file => names.has(file.file_name)) { return [top] }
+  if SiteFile.all.all(file => names.has(file.file_name)) { return [top] }
 
+  // This is an incomplete site, or a folder of sites with a stray file, so it counts as both.
   var found = List<Folder>()
+  if SiteFile.all.any(file => names.has(file.file_name)) { found.push(top) }
+
   for name in names {
     if name.starts_with(".") { continue }
     path: Path = "{top.path}/{name}"
