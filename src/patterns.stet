@@ -1,7 +1,9 @@
 // The path in an Allow or Disallow line. A `*` stands for any run of characters, and a final `$`
 // for the end of the page's path.
 
-import ./escapes
+import ./escapes { first_size, first_spelling, normal_form }
+
+part proofs/patterns
 
 pub data Pattern {
   prefix: List<u8>,        // what comes before the first `*`
@@ -10,13 +12,38 @@ pub data Pattern {
   length: Int,             // the bytes of the normal spelling with its `*` and `$`, which rank it
 }
 
+// What a rule's path means as it's written, a character at a time. The page's path is normalized.
+pub spec fn covers(written: [u8], path: [u8]) -> Bool {
+  if written.is_empty() { return true }
+  if written == "$" { return path.is_empty() }
+  if written[0] == '*' {
+    return any skipped in 0..path.size + 1 { covers(written[1..], path[skipped..]) }
+  }
+
+  path.starts_with(first_spelling(written))
+    and covers(written[first_size(written)..], path[first_spelling(written).size..])
+}
+
 // Splits at the wildcards before it decodes anything, so that %2A and %24 stay ordinary characters.
 pub fn Pattern.new(written: [u8]) -> Pattern {
-  parts = (written.strip_suffix("$") else written).split_in("*")
+  claim every path: List<u8> { result.describes(path) == covers(written, path) }
+  claim result.length == normal_form(written).size
+
+  body = written.strip_suffix("$") else written
+  parts = body.split('*').list()
   prefix = escapes.normalize(parts[0])
   pieces = parts[1..].map(part => escapes.normalize(part))
   is_anchored = written.ends_with("$")
   length = prefix.size + pieces.sum(piece => 1 + piece.size) + (if is_anchored { 1 } else { 0 })
+  prove are_normal_parts(prefix, pieces, body)
+  prove every path: List<u8> {
+    covers(written, path)
+      == (path.starts_with(prefix) and can_place(pieces, path[prefix.size..], is_anchored))
+  } by {
+    parts_cover_the_same(written, body, prefix, pieces, path)
+  }
+
+  proof parts_add_up(written, body, prefix, pieces)
   Pattern { prefix, pieces, is_anchored, length }
 }
 

@@ -1,7 +1,8 @@
 // Judges a page by the Allow and Disallow lines that apply to one crawler.
 
+import ./escapes { normal_form }
 import ./lines { Line }
-import ./patterns { Pattern }
+import ./patterns { Pattern, covers }
 
 pub type Verdict = open | closed
 
@@ -12,6 +13,17 @@ pub data Rule { directive: Directive, line: Line }
 
 // Returns none for any other line, and for an Allow or Disallow with no path, which says nothing.
 pub fn Rule.parse(line: Line) -> Rule? {
+  claim (result is not none)
+    == (line.field() is some(:allow | :disallow) and not line.value().is_empty())
+  claim if result is some(rule) {
+    rule.line == line
+      and (rule.directive.verdict is :open) == (line.field() == :allow)
+      and rule.directive.pattern.length == normal_form(line.value()).size
+      and every path: List<u8> {
+        rule.directive.pattern.describes(path) == covers(line.value(), path)
+      }
+  }
+
   verdict: Verdict = match try line.field() {
     :allow => :open
     :disallow => :closed

@@ -1,0 +1,126 @@
+// Why a Pattern's parts mean what the rule does as it's written.
+part of patterns
+
+// True if `body` is `written` without its final `$`, if it has one.
+spec fn is_body(body: [u8], written: [u8]) -> Bool {
+  body == if written.ends_with("$") { written[..written.size - 1] } else { written }
+}
+
+spec fn are_normal_parts(prefix: [u8], pieces: [List<u8>], body: [u8]) -> Bool {
+  parts = body.parts('*')
+  prefix == normal_form(parts[0])
+    and pieces.size == parts.size - 1
+    and every index in 0..pieces.size { pieces[index] == normal_form(parts[index + 1]) }
+}
+
+// True if no escape can reach across this position.
+spec fn is_boundary(written: [u8], end: Int) -> Bool {
+  0 <= end <= written.size and (end == written.size or written[end] is '*' | '$')
+}
+
+proof fn first_character_is_whole(written: [u8], end: Int) {
+  require end > 0, is_boundary(written, end)
+  claim first_size(written) <= end
+  claim normal_form(written[..end])
+    == first_spelling(written) + normal_form(written[first_size(written)..end])
+
+  prove first_size(written[..end]) == first_size(written)
+  prove first_spelling(written[..end]) == first_spelling(written)
+}
+
+proof fn normal_form_splits(written: [u8], end: Int) {
+  require is_boundary(written, end)
+  claim normal_form(written).size
+    == normal_form(written[..end]).size + normal_form(written[end..]).size
+
+  if end > 0 {
+    first_character_is_whole(written, end)
+    normal_form_splits(written[first_size(written)..], end - first_size(written))
+  }
+}
+
+proof fn starts_with_both(path: [u8], a: [u8], b: [u8]) {
+  claim path.starts_with(a + b) == (path.starts_with(a) and path[a.size..].starts_with(b))
+}
+
+proof fn plain_start_covers_itself(written: [u8], end: Int, path: [u8]) {
+  require is_boundary(written, end), every at in 0..end { written[at] != '*' }
+  require end < written.size or not written.ends_with("$")
+  claim covers(written, path)
+    == (path.starts_with(normal_form(written[..end]))
+      and covers(written[end..], path[normal_form(written[..end]).size..]))
+
+  if end > 0 {
+    size = first_size(written)
+    first = first_spelling(written)
+    first_character_is_whole(written, end)
+    starts_with_both(path, first, normal_form(written[size..end]))
+    if path.starts_with(first) {
+      plain_start_covers_itself(written[size..], end - size, path[first.size..])
+    }
+  }
+}
+
+proof fn first_part(prefix: [u8], pieces: [List<u8>], body: [u8], end: Int) {
+  require are_normal_parts(prefix, pieces, body), end == body.find_or_end('*')
+  claim prefix == normal_form(body[..end])
+  claim pieces.is_empty() == (end == body.size)
+  claim if end < body.size { are_normal_parts(pieces[0], pieces[1..], body[end + 1..]) }
+}
+
+proof fn parts_cover_the_same(
+  written: [u8],
+  body: [u8],
+  prefix: [u8],
+  pieces: [List<u8>],
+  path: [u8],
+) {
+  decreases pieces.size
+  require is_body(body, written), are_normal_parts(prefix, pieces, body)
+  claim covers(written, path)
+    == (path.starts_with(prefix) and can_place(pieces, path[prefix.size..], written.ends_with("$")))
+
+  end = body.find_or_end('*')
+  is_anchored = written.ends_with("$")
+  first_part(prefix, pieces, body, end)
+  prove body[..end] == written[..end]
+  plain_start_covers_itself(written, end, path)
+  if path.starts_with(prefix) {
+    rest = path[prefix.size..]
+    if end < body.size {
+      prove written[end + 1..].ends_with("$") == is_anchored
+      prove is_body(body[end + 1..], written[end + 1..])
+      prove every at in 0..rest.size + 1 {
+        covers(written[end + 1..], rest[at..])
+          == (appears_at(rest, pieces[0], at)
+            and can_place(pieces[1..], rest[at + pieces[0].size..], is_anchored))
+      } by {
+        parts_cover_the_same(
+          written[end + 1..],
+          body[end + 1..],
+          pieces[0],
+          pieces[1..],
+          rest[at..],
+        )
+      }
+    }
+
+    prove covers(written[end..], rest) == can_place(pieces, rest, is_anchored)
+  }
+}
+
+proof fn parts_add_up(written: [u8], body: [u8], prefix: [u8], pieces: [List<u8>]) {
+  decreases pieces.size
+  require is_body(body, written), are_normal_parts(prefix, pieces, body)
+  claim normal_form(written).size
+    == prefix.size + pieces.sum(piece => 1 + piece.size) + written.size - body.size
+
+  end = body.find_or_end('*')
+  first_part(prefix, pieces, body, end)
+  prove body[..end] == written[..end]
+  normal_form_splits(written, end)
+  if end < body.size {
+    parts_add_up(written[end + 1..], body[end + 1..], pieces[0], pieces[1..])
+    prove normal_form(written[end..]).size == 1 + normal_form(written[end + 1..]).size
+  }
+}
