@@ -1,7 +1,7 @@
 // The path in an Allow or Disallow line. A `*` stands for any run of characters, and a final `$`
 // for the end of the page's path.
 
-import ./escapes { first_size, first_spelling, normal_form }
+import ./escapes { first_size, first_spelling, normal_form, same_characters }
 
 part proofs/patterns
 
@@ -84,25 +84,28 @@ pub fn Pattern.matches(self, path: [u8]) -> Bool {
   not @is_anchored or rest.is_empty()
 }
 
-proof fn last_piece_ends_text(pieces: [List<u8>], text: [u8]) {
-  require pieces.size == 1
-  claim can_place(pieces, text, true) == text.ends_with(pieces[0])
-
-  at = text.size - pieces[0].size
-  prove text.ends_with(pieces[0]) == appears_at(text, pieces[0], at)
+// True if two rules have their wildcards, and any final `$`, at the same characters.
+spec fn same_wildcards(a: [u8], b: [u8]) -> Bool {
+  if a.is_empty() or b.is_empty() { return true }
+  (a[0] == '*') == (b[0] == '*')
+    and (a == "$") == (b == "$")
+    and same_wildcards(a[first_size(a)..], b[first_size(b)..])
 }
 
-proof fn earliest_place_is_enough(pieces: [List<u8>], text: [u8], first: Int, is_anchored: Bool) {
-  require pieces.size > (if is_anchored { 1 } else { 0 })
-  require appears_at(text, pieces[0], first)
-  require every at in 0..first { not appears_at(text, pieces[0], at) }
-  claim can_place(pieces, text, is_anchored)
-    == can_place(pieces[1..], text[first + pieces[0].size..], is_anchored)
+// Escaping characters, in a rule or in a page, changes neither the match nor the rule's rank.
+pub proof fn spellings_are_judged_alike(
+  rule: [u8],
+  respelled_rule: [u8],
+  page: [u8],
+  respelled_page: [u8],
+) {
+  require same_characters(rule, respelled_rule), same_wildcards(rule, respelled_rule)
+  require same_characters(page, respelled_page)
+  claim Pattern(rule).matches(escapes.normalize(page))
+    == Pattern(respelled_rule).matches(escapes.normalize(respelled_page))
+  claim Pattern(rule).length == Pattern(respelled_rule).length
 
-  size = pieces[0].size
-  prove every at in first..text.size - size + 1 {
-    if can_place(pieces[1..], text[at + size..], is_anchored) {
-      can_place(pieces[1..], text[first + size..], is_anchored)
-    }
-  }
+  escapes.spelling_is_ignored(rule, respelled_rule)
+  escapes.spelling_is_ignored(page, respelled_page)
+  spellings_cover_the_same(rule, respelled_rule, normal_form(page))
 }

@@ -28,6 +28,14 @@ test "either side may be escaped" {
   expect not matches("/a/b", "/a%2Fb")
 }
 
+test "a wildcard may end inside an escape, however the page is spelled" {
+  expect matches(each("/*%", "/*A9"), each("/café", "/caf%c3%a9"))
+}
+
+test "a % that begins no escape differs from %25" {
+  expect matches("/100%-wool", "/100%-wool") and not matches("/100%-wool", "/100%25-wool")
+}
+
 test "length counts * and $, and doesn't depend on spelling" {
   expect Pattern("/*.php$").length == 7
   expect Pattern(each("/a", "/%61")).length == 2

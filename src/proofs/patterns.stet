@@ -1,4 +1,4 @@
-// Why a Pattern's parts mean what the rule does as it's written.
+// The lemmas behind the claims in patterns.stet.
 part of patterns
 
 // True if `body` is `written` without its final `$`, if it has one.
@@ -122,5 +122,42 @@ proof fn parts_add_up(written: [u8], body: [u8], prefix: [u8], pieces: [List<u8>
   if end < body.size {
     parts_add_up(written[end + 1..], body[end + 1..], pieces[0], pieces[1..])
     prove normal_form(written[end..]).size == 1 + normal_form(written[end + 1..]).size
+  }
+}
+
+proof fn last_piece_ends_text(pieces: [List<u8>], text: [u8]) {
+  require pieces.size == 1
+  claim can_place(pieces, text, true) == text.ends_with(pieces[0])
+
+  at = text.size - pieces[0].size
+  prove text.ends_with(pieces[0]) == appears_at(text, pieces[0], at)
+}
+
+proof fn earliest_place_is_enough(pieces: [List<u8>], text: [u8], first: Int, is_anchored: Bool) {
+  require pieces.size > (if is_anchored { 1 } else { 0 })
+  require appears_at(text, pieces[0], first)
+  require every at in 0..first { not appears_at(text, pieces[0], at) }
+  claim can_place(pieces, text, is_anchored)
+    == can_place(pieces[1..], text[first + pieces[0].size..], is_anchored)
+
+  size = pieces[0].size
+  prove every at in first..text.size - size + 1 {
+    if can_place(pieces[1..], text[at + size..], is_anchored) {
+      can_place(pieces[1..], text[first + size..], is_anchored)
+    }
+  }
+}
+
+proof fn spellings_cover_the_same(a: [u8], b: [u8], path: [u8]) {
+  require same_characters(a, b), same_wildcards(a, b)
+  claim covers(a, path) == covers(b, path)
+
+  if not a.is_empty() {
+    prove first_spelling(a) == first_spelling(b)
+    prove every at in 0..path.size + 1 {
+      covers(a[first_size(a)..], path[at..]) == covers(b[first_size(b)..], path[at..])
+    } by {
+      spellings_cover_the_same(a[first_size(a)..], b[first_size(b)..], path[at..])
+    }
   }
 }
