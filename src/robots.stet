@@ -10,11 +10,78 @@ pub data Agent { crawler: Crawler, line: Line }
 pub data Group { agents: List<Agent> = [], rules: List<Rule> = [] }
 pub data Robots { groups: List<Group> }
 
+spec fn is_agent_line(line: Line) -> Bool { line.field() is some(:user_agent) }
+spec fn is_rule_line(line: Line) -> Bool { line.field() is some(:allow | :disallow) }
+
+pub spec fn line_names(line: Line, key: Str) -> Bool {
+  is_agent_line(line) and Crawler.parse(line.value()) is some(crawler) and crawler.key == key
+}
+
+spec fn has_rule_between(file: [Line], from: Int, to: Int) -> Bool {
+  require 0 <= from, to <= file.size
+
+  any at in from..to { is_rule_line(file[at]) }
+}
+
+// A new group starts where a User-agent line comes after a rule.
+spec fn has_new_group_between(file: [Line], from: Int, to: Int) -> Bool {
+  require 0 <= from, to <= file.size
+
+  any at in from..to { is_agent_line(file[at]) and has_rule_between(file, from, at) }
+}
+
+// True if a User-agent line above this position, and in the same group, has the key.
+pub spec fn is_under(file: [Line], at: Int, key: Str) -> Bool {
+  require at <= file.size
+
+  any above in 0..at {
+    line_names(file[above], key) and not has_new_group_between(file, above, at)
+  }
+}
+
 // Only an Allow or a Disallow ends a group's list of crawlers, even one with no path. Blank lines
 // and other fields don't, and rules that come before any User-agent line belong to nobody.
 pub fn Robots.parse(file: [Line]) -> Robots {
+  // Each rule lands under just the User-agent lines of its group, and none is lost or made up.
+  claim every key: Text {
+    every rule: Rule {
+      lists_under(result.groups, key, rule)
+        == any at in 0..file.size { Rule.parse(file[at]) == rule and is_under(file, at, key) }
+    }
+  }
+
+  claim every key: Text {
+    has_group_for(result.groups, key) == any line in file { line_names(line, key) }
+  }
+
   var groups = List<Group>(), is_listing_agents = false
-  for line in file {
+  for done, line in file {
+    invariant if groups.is_empty() {
+      not is_listing_agents and every at in 0..done { not is_agent_line(file[at]) }
+    }
+
+    invariant every above in 0..done {
+      if is_agent_line(file[above]) and not has_new_group_between(file, above, done) {
+        is_listing_agents == not has_rule_between(file, above, done)
+      }
+    }
+
+    invariant every key: Text {
+      is_under(file, done, key) == (groups.last() is some(last) and has_agent(last, key))
+    }
+
+    invariant every key: Text {
+      has_group_for(groups, key) == any at in 0..done { line_names(file[at], key) }
+    }
+
+    invariant if is_listing_agents { groups.last() is some(last) and last.rules.is_empty() }
+    invariant every key: Text {
+      every rule: Rule {
+        lists_under(groups, key, rule)
+          == any at in 0..done { Rule.parse(file[at]) == rule and is_under(file, at, key) }
+      }
+    }
+
     field = line.field() else continue
     if field is :user_agent and not is_listing_agents { groups.push(Group {}) }
     edit group = groups.last() else continue
@@ -60,25 +127,29 @@ pub fn Robots.agent_above(self, rule: Rule, crawler: Crawler) -> read Agent? {
   group.agents.first_where(agent => agent.crawler.key == followed.key)
 }
 
+spec fn has_agent(group: Group, key: Str) -> Bool {
+  any agent in group.agents { agent.crawler.key == key }
+}
+
+spec fn has_group_for(groups: [Group], key: Str) -> Bool {
+  any group in groups { has_agent(group, key) }
+}
+
 // True if some group has both the rule and a User-agent line with this key.
-spec fn Robots.lists_under(self, key: Str, rule: Rule) -> Bool {
-  any group in @groups {
-    group.rules.has(rule) and any agent in group.agents { agent.crawler.key == key }
-  }
+spec fn lists_under(groups: [Group], key: Str, rule: Rule) -> Bool {
+  any group in groups { group.rules.has(rule) and has_agent(group, key) }
 }
 
 pub fn Robots.rules_for(self, crawler: Crawler) -> List<Rule> {
-  spec has_own_group = any group in @groups {
-    any agent in group.agents { agent.crawler.key == crawler.key }
-  }
+  spec has_own_group = has_group_for(@groups, crawler.key)
 
   // It gets the rules of all its own groups and no others, even if its groups are empty.
   claim if has_own_group {
-    every rule: Rule { result.has(rule) == @lists_under(crawler.key, rule) }
+    every rule: Rule { result.has(rule) == lists_under(@groups, crawler.key, rule) }
   }
 
   claim if not has_own_group {
-    every rule: Rule { result.has(rule) == @lists_under("*", rule) }
+    every rule: Rule { result.has(rule) == lists_under(@groups, "*", rule) }
   }
 
   followed = @followed_name(crawler)
