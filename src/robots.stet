@@ -1,8 +1,10 @@
 // A robots.txt file's groups, and which of them each crawler follows.
 
 import ./crawlers { Crawler }
-import ./lines { Line }
-import ./rules { Rule }
+import ./escapes { normal_form }
+import ./lines { Field, Line }
+import ./patterns { covers }
+import ./rules { Rule, deciding_rule, verdict }
 
 // A User-agent line.
 pub data Agent { crawler: Crawler, line: Line }
@@ -13,7 +15,7 @@ pub data Robots { groups: List<Group> }
 spec fn is_agent_line(line: Line) -> Bool { line.field() is some(:user_agent) }
 spec fn is_rule_line(line: Line) -> Bool { line.field() is some(:allow | :disallow) }
 
-pub spec fn line_names(line: Line, key: Str) -> Bool {
+spec fn line_names(line: Line, key: Str) -> Bool {
   is_agent_line(line) and Crawler.parse(line.value()) is some(crawler) and crawler.key == key
 }
 
@@ -31,7 +33,7 @@ spec fn has_new_group_between(file: [Line], from: Int, to: Int) -> Bool {
 }
 
 // True if a User-agent line above this position, and in the same group, has the key.
-pub spec fn is_under(file: [Line], at: Int, key: Str) -> Bool {
+spec fn is_under(file: [Line], at: Int, key: Str) -> Bool {
   require at <= file.size
 
   any above in 0..at {
@@ -159,4 +161,59 @@ pub fn Robots.rules_for(self, crawler: Crawler) -> List<Rule> {
   }
 
   combined
+}
+
+// True if this line has the field, is in a group that the crawler follows, and covers the page.
+spec fn applies(file: [Line], at: Int, field: Field, crawler: Crawler, path: [u8]) -> Bool {
+  require 0 <= at < file.size
+
+  is_named = any line in file { line_names(line, crawler.key) }
+  file[at].field() == field
+    and is_under(file, at, if is_named { crawler.key } else { "*" })
+    and not file[at].value().is_empty()
+    and covers(file[at].value(), path)
+}
+
+// Rules 1 to 4 of NOTES.md together, from a file's lines to the verdict. A page is closed exactly
+// when a Disallow applies that's longer than every Allow that does.
+pub proof fn verdict_follows_the_lines(file: [Line], crawler: Crawler, path: List<u8>) {
+  require every line in file { Rule.parse(line) returns _ }  // It could run out of memory.
+
+  claim (verdict(deciding_rule(Robots.parse(file).rules_for(crawler), path)) is :closed)
+    == any closing in 0..file.size {
+      applies(file, closing, :disallow, crawler, path) and every opening in 0..file.size {
+        if applies(file, opening, :allow, crawler, path) {
+          normal_form(file[opening].value()).size < normal_form(file[closing].value()).size
+        }
+      }
+    }
+
+  followed = Robots.parse(file).rules_for(crawler)
+  is_named = any line in file { line_names(line, crawler.key) }
+  key = if is_named { crawler.key } else { crawlers.general.key }
+  prove every rule: Rule {
+    followed.has(rule)
+      == any at in 0..file.size { Rule.parse(file[at]) == rule and is_under(file, at, key) }
+  }
+
+  prove every at in 0..file.size {
+    if applies(file, at, :allow, crawler, path) or applies(file, at, :disallow, crawler, path) {
+      Rule.parse(file[at]) is some(rule)
+        and followed.has(rule)
+        and rule.directive.pattern.describes(path)
+    }
+  }
+
+  if deciding_rule(followed, path) is some(winner) {
+    prove any at in 0..file.size {
+      Rule.parse(file[at]) == winner
+        and applies(
+          file,
+          at,
+          if winner.directive.verdict is :open { :allow } else { :disallow },
+          crawler,
+          path,
+        )
+    }
+  }
 }
