@@ -33,10 +33,26 @@ pub Crawler is FromText {
 
 pub fn Crawler.is_general(self) -> Bool { @key == general.key }
 
+pub spec fn has_no_repeats(all: [Crawler]) -> Bool {
+  every later in 0..all.size {
+    every earlier in 0..later { all[earlier].key != all[later].key }
+  }
+}
+
 // Keeps the first spelling of each name.
 pub fn without_repeats(all: [Crawler]) -> List<Crawler> {
+  claim every crawler in all {
+    any kept in result { kept.key == crawler.key }
+  }
+
+  claim every kept in result { all.has(kept) }
+  claim has_no_repeats(result)
+
   var by_key = Map<Text, Crawler>()
-  for crawler in all {
+  for done, crawler in all {
+    invariant every key, kept in by_key { kept.key == key and all.has(kept) }
+    invariant every seen in all[..done] { by_key.has(seen.key) }
+
     if not by_key.has(crawler.key) { by_key[crawler.key] = crawler }
   }
 

@@ -57,12 +57,50 @@ fn Version.print_warnings(self, found: [Warning]) {
 
 type Edit { before: Version, after: Version }
 
+spec fn Edit.names(self, crawler: Crawler) -> Bool {
+  @before.robots.names(crawler) or @after.robots.names(crawler)
+}
+
+// True if the crawlers with these keys get the same rules as each other, in both versions.
+spec fn Edit.treats_alike(self, key: Str, other_key: Str) -> Bool {
+  @before.robots.rules_for_key(key) == @before.robots.rules_for_key(other_key)
+    and @after.robots.rules_for_key(key) == @after.robots.rules_for_key(other_key)
+}
+
 // Every crawler that either version names, and then all the others as one.
 fn Edit.crawlers(self) -> List<Crawler> {
+  // Every crawler there could be is listed, or else neither version names it and `*` has its rules.
+  claim every crawler: Crawler {
+    any other in result {
+      other.key == (if @names(crawler) { crawler.key } else { "*" })
+        and @treats_alike(other.key, crawler.key)
+    }
+  }
+
+  // No change is reported twice, or under a name that the files don't have.
+  claim crawlers.has_no_repeats(result)
+  claim every crawler in result { crawler.key == "*" or @names(crawler) }
+
   named = (@before.robots.named_crawlers() + @after.robots.named_crawlers()).filter(
     crawler => not crawler.is_general()
   )
-  crawlers.without_repeats(named).sorted_by(crawler => crawler.key) + [crawlers.general]
+  listed = crawlers.without_repeats(named).sorted_by(crawler => crawler.key) + [crawlers.general]
+  prove listed[listed.size - 1].key == "*"
+  prove every crawler: Crawler {
+    if crawler.key != "*" and @names(crawler) {
+      any other in named { other.key == crawler.key }
+    }
+  }
+
+  prove every crawler in named {
+    any other in listed { other.key == crawler.key }
+  }
+
+  prove every crawler: Crawler {
+    if not @names(crawler) { @treats_alike("*", crawler.key) }
+  }
+
+  listed
 }
 
 table change_of_group(was_named: Bool, is_named: Bool) -> Str {

@@ -112,6 +112,10 @@ pub fn Group.names(self, crawler: Crawler) -> Bool {
 pub fn Robots.names(self, crawler: Crawler) -> Bool { @groups.any(group => group.names(crawler)) }
 
 pub fn Robots.named_crawlers(self) -> List<Crawler> {
+  claim every crawler: Crawler {
+    @names(crawler) == any named in result { named.key == crawler.key }
+  }
+
   @groups.flat_map(group => group.agents.map(agent => agent.crawler))
 }
 
@@ -142,6 +146,12 @@ spec fn lists_under(groups: [Group], key: Str, rule: Rule) -> Bool {
   any group in groups { group.rules.has(rule) and has_agent(group, key) }
 }
 
+// What `rules_for` returns for any crawler with this key, in the order of the file.
+pub spec fn Robots.rules_for_key(self, key: Str) -> [Rule] {
+  followed = if has_group_for(@groups, key) { key } else { "*" }
+  @groups.flat_map(group => if has_agent(group, followed) { group.rules } else { [] })
+}
+
 pub fn Robots.rules_for(self, crawler: Crawler) -> List<Rule> {
   spec has_own_group = has_group_for(@groups, crawler.key)
 
@@ -153,6 +163,8 @@ pub fn Robots.rules_for(self, crawler: Crawler) -> List<Rule> {
   claim if not has_own_group {
     every rule: Rule { result.has(rule) == lists_under(@groups, "*", rule) }
   }
+
+  claim result == @rules_for_key(crawler.key)
 
   followed = @followed_name(crawler)
   var combined = List<Rule>()
