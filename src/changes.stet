@@ -1,7 +1,7 @@
 // Finds the pages whose verdict an edit changes for one crawler, and the rule that's responsible.
 
 import ./pages { Page }
-import ./rules { Directive, Rule, Verdict, deciding_rule, verdict }
+import ./rules { Directive, Rule, Verdict, closes, deciding_rule, verdict }
 
 // A rule can be gained or lost without its line being touched, if the crawler changes groups.
 pub type Cause = gained_rule | lost_rule
@@ -38,6 +38,11 @@ pub fn find(old_rules: [Rule], proposed_rules: [Rule], listed: [Page]) -> List<C
     change.before == deciding_rule(old_rules, change.page.path)
       and change.after == deciding_rule(proposed_rules, change.page.path)
   }
+
+  claim result.count(change => verdict(change.after) is :open)
+    == listed.count(page => closes(old_rules, page.path) and not closes(proposed_rules, page.path))
+  claim result.count(change => verdict(change.after) is :closed)
+    == listed.count(page => not closes(old_rules, page.path) and closes(proposed_rules, page.path))
 
   // Some rule is always blamed, and never one that the crawler has in both versions.
   claim every change in result {

@@ -4,8 +4,9 @@ import printf
 import ./changes { Change }
 import ./crawlers { Crawler }
 import ./lines { Line }
+import ./pages { Page }
 import ./robots { Robots }
-import ./rules { Rule, verdict }
+import ./rules { Rule, closes, verdict }
 import ./sites { Site, SiteFile }
 import ./warnings { Warning }
 
@@ -56,6 +57,13 @@ fn Version.print_warnings(self, found: [Warning]) {
 }
 
 type Edit { before: Version, after: Version }
+
+fn Edit.new(site: Site) -> Edit {
+  Edit {
+    before: Version { file: :old_robots, robots: Robots.parse(site.old_lines) },
+    after: Version { file: :proposed_robots, robots: Robots.parse(site.proposed_lines) },
+  }
+}
 
 spec fn Edit.names(self, crawler: Crawler) -> Bool {
   @before.robots.names(crawler) or @after.robots.names(crawler)
@@ -141,26 +149,65 @@ fn Edit.print_changes(self, crawler: Crawler, found: [Change]) {
   }
 }
 
+spec fn Version.closes(self, key: Str, page: Page) -> Bool {
+  closes(@robots.rules_for_key(key), page.path)
+}
+
+spec fn Edit.affects(self, key: Str, listed: [Page]) -> Bool {
+  any page in listed { @before.closes(key, page) != @after.closes(key, page) }
+}
+
+// Prints and counts one crawler's changes, and returns true if there are any.
+fn Edit.compare(self, crawler: Crawler, listed: [Page], edit totals: Totals) -> Bool {
+  claim result == @affects(crawler.key, listed)
+  claim totals.opened
+    == old totals.opened + listed.count(
+      page => @before.closes(crawler.key, page) and not @after.closes(crawler.key, page)
+    )
+  claim totals.closed
+    == old totals.closed + listed.count(
+      page => not @before.closes(crawler.key, page) and @after.closes(crawler.key, page)
+    )
+
+  old_rules = @before.robots.rules_for(crawler)
+  proposed_rules = @after.robots.rules_for(crawler)
+  found = changes.find(old_rules, proposed_rules, listed)
+  if found.is_empty() { return false }
+
+  @print_changes(crawler, found)
+  totals.opened += found.count(change => verdict(change.after) is :open)
+  totals.closed += found.count(change => verdict(change.after) is :closed)
+  true
+}
+
+// True if a page's verdict changes for a chosen crawler, or for any crawler at all if none is
+// chosen.
+pub spec fn has_changed_verdict(site: Site, chosen: [Crawler]) -> Bool {
+  any crawler: Crawler {
+    (chosen.is_empty() or chosen.has(crawler)) and Edit(site).affects(crawler.key, site.pages)
+  }
+}
+
 // If no crawlers are chosen, this compares them all.
 pub fn audit(name: Str, site: Site, chosen: [Crawler], edit totals: Totals) {
-  proposal = Edit {
-    before: Version { file: :old_robots, robots: Robots.parse(site.old_lines) },
-    after: Version { file: :proposed_robots, robots: Robots.parse(site.proposed_lines) },
-  }
+  claim totals.opened >= old totals.opened, totals.closed >= old totals.closed
+  claim (totals.opened + totals.closed > old totals.opened + old totals.closed)
+    == has_changed_verdict(site, chosen)
+  claim totals.unreadable == old totals.unreadable
 
+  proposal = Edit(site)
   print(0, "{name} ({site.pages.size.with_noun("page", "pages")})")
   var has_changes = false
   compared = if chosen.is_empty() { proposal.crawlers() } else { crawlers.without_repeats(chosen) }
-  for crawler in compared {
-    old_rules = proposal.before.robots.rules_for(crawler)
-    proposed_rules = proposal.after.robots.rules_for(crawler)
-    found = changes.find(old_rules, proposed_rules, site.pages)
-    if found.is_empty() { continue }
+  prove has_changed_verdict(site, chosen)
+    == any crawler in compared { proposal.affects(crawler.key, site.pages) }
+  for done, crawler in compared {
+    invariant totals.opened >= old totals.opened, totals.closed >= old totals.closed
+    invariant has_changes == (totals.opened + totals.closed > old totals.opened + old totals.closed)
+    invariant has_changes
+      == any earlier in compared[..done] { proposal.affects(earlier.key, site.pages) }
 
-    has_changes = true
-    proposal.print_changes(crawler, found)
-    totals.opened += found.count(change => verdict(change.after) is :open)
-    totals.closed += found.count(change => verdict(change.after) is :closed)
+    if proposal.compare(crawler, site.pages, edit totals) { has_changes = true }
   }
 
   if not has_changes { print(1, "no verdict changes") }

@@ -43,6 +43,19 @@ pub fn Directive.outranks(self, other: Directive) -> Bool {
     or (length == other_length and @verdict is :open and other.verdict is :closed)
 }
 
+// True if some matching Disallow is longer than every matching Allow.
+pub spec fn closes(rules: [Rule], path: [u8]) -> Bool {
+  any closing in rules {
+    closing.directive.verdict is :closed
+      and closing.directive.pattern.describes(path)
+      and every opening in rules {
+        if opening.directive.verdict is :open and opening.directive.pattern.describes(path) {
+          opening.directive.pattern.length < closing.directive.pattern.length
+        }
+      }
+  }
+}
+
 // Of several rules that rank the same, this returns the first.
 pub fn deciding_rule(rules: [Rule], path: [u8]) -> read Rule? {
   claim (result is none) == every rule in rules { not rule.directive.pattern.describes(path) }
@@ -62,6 +75,8 @@ pub fn deciding_rule(rules: [Rule], path: [u8]) -> read Rule? {
       }
     }
   }
+
+  claim (verdict(result) is :closed) == closes(rules, path)
 
   var best: Size? = none
   for index, rule in rules {
