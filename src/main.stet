@@ -27,7 +27,38 @@ fn report_unreadable(problem: Unreadable, edit totals: Totals) {
   totals.unreadable += 1
 }
 
+spec fn has_searched(path: Path) -> Bool {
+  any sites.find(top) returned _ { top.path == path }
+    or any sites.find(top) failed _ { top.path == path }
+}
+
+spec fn has_failed_to_read() -> Bool { sites.find failed _ or Folder.read_site failed _ }
+
+spec fn has_read_a_change(chosen: [Crawler]) -> Bool {
+  any Folder.read_site(_) returned site { report.has_changed_verdict(site, chosen) }
+}
+
+spec fn has_read_a_mistake() -> Bool {
+  any Folder.read_site(_) returned site { report.has_proposed_warning(site) }
+}
+
+spec fn reads_every_site() -> Bool {
+  after sites.find(_) returned found {
+    every folder in found { Folder.read_site(folder) called }
+  }
+}
+
 fn audit_folder(top: Folder, chosen: [Crawler], edit totals: Totals) {
+  claim has_searched(top.path)
+  claim reads_every_site()
+  claim totals.unreadable >= old totals.unreadable
+  claim (totals.unreadable > old totals.unreadable) == has_failed_to_read()
+  claim totals.opened >= old totals.opened, totals.closed >= old totals.closed
+  claim (totals.opened + totals.closed > old totals.opened + old totals.closed)
+    == has_read_a_change(chosen)
+  claim totals.proposed_warnings >= old totals.proposed_warnings
+  claim (totals.proposed_warnings > old totals.proposed_warnings) == has_read_a_mistake()
+
   found = sites.find(top) catch problem { return report_unreadable(problem, edit totals) }
   for folder in found {
     site = folder.read_site() catch problem {
@@ -39,10 +70,30 @@ fn audit_folder(top: Folder, chosen: [Crawler], edit totals: Totals) {
   }
 }
 
-fn main() -> u8 {
-  options = cli.read<Options>("robots-audit") catch e { return cli.report(e) }
+// Returns the exit code.
+fn audit_all(options: Options) -> u8 {
+  // Every folder is searched, and every site in it is read, whatever became of the others.
+  claim every folder in options.folders { has_searched(folder.path()) }
+  claim reads_every_site()
+
+  // So 0 means that all was read, and that there's nothing to review.
+  claim (result == 2) == (has_failed_to_read() or Stdout.flush returned :failed(_))
+  claim if result != 2 {
+    result == if has_read_a_change(options.chosen) or has_read_a_mistake() { 1 } else { 0 }
+  }
+
   var totals = Totals {}
-  for folder in options.folders {
+  for done, folder in options.folders {
+    invariant every earlier in options.folders[..done] { has_searched(earlier.path()) }
+    invariant reads_every_site()
+    invariant totals.unreadable >= 0,
+      totals.opened >= 0,
+      totals.closed >= 0,
+      totals.proposed_warnings >= 0
+    invariant (totals.proposed_warnings > 0) == has_read_a_mistake()
+    invariant (totals.unreadable > 0) == has_failed_to_read()
+    invariant (totals.opened + totals.closed > 0) == has_read_a_change(options.chosen)
+
     audit_folder(Folder { name: folder.text(), path: folder.path() }, options.chosen, edit totals)
   }
 
@@ -52,4 +103,13 @@ fn main() -> u8 {
   }
 
   exit_code(totals)
+}
+
+fn main() -> u8 {
+  claim after cli.read<Options>(_, _, _, _, _) returned options {
+    audit_all(options) returned (result)
+  }
+
+  options = cli.read<Options>("robots-audit") catch e { return cli.report(e) }
+  audit_all(options)
 }

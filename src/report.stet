@@ -59,6 +59,9 @@ fn Version.print_warnings(self, found: [Warning]) {
 type Edit { before: Version, after: Version }
 
 fn Edit.new(site: Site) -> Edit {
+  claim result.before.robots == Robots.parse(site.old_lines)
+  claim result.after.robots == Robots.parse(site.proposed_lines)
+
   Edit {
     before: Version { file: :old_robots, robots: Robots.parse(site.old_lines) },
     after: Version { file: :proposed_robots, robots: Robots.parse(site.proposed_lines) },
@@ -188,11 +191,18 @@ pub spec fn has_changed_verdict(site: Site, chosen: [Crawler]) -> Bool {
   }
 }
 
+pub spec fn has_proposed_warning(site: Site) -> Bool {
+  warnings.find(site.proposed_lines).size > 0
+    or warnings.find_hidden_site(Edit(site).after.robots, site.pages).size > 0
+}
+
 // If no crawlers are chosen, this compares them all.
 pub fn audit(name: Str, site: Site, chosen: [Crawler], edit totals: Totals) {
   claim totals.opened >= old totals.opened, totals.closed >= old totals.closed
   claim (totals.opened + totals.closed > old totals.opened + old totals.closed)
     == has_changed_verdict(site, chosen)
+  claim totals.proposed_warnings >= old totals.proposed_warnings
+  claim (totals.proposed_warnings > old totals.proposed_warnings) == has_proposed_warning(site)
   claim totals.unreadable == old totals.unreadable
 
   proposal = Edit(site)
