@@ -41,10 +41,29 @@ pub fn Page.parse(listed: Str) -> Page? {
   Page { listed, path: escapes.normalize(request) }
 }
 
+// True if the line's page is among those kept, or it has none that a rule could apply to.
+spec fn accounts_for(kept: [Page], line: lines.Line) -> Bool {
+  if line.content().is_empty() { return true }
+  text = line.bytes.utf8() else return false
+  page = Page.parse(text) else return false
+  page.path == "/robots.txt" or any other in kept { other.path == page.path }
+}
+
 // Keeps only the first spelling of a page that's listed twice.
 pub fn parse_list(file: [u8]) -> List<Page> {
+  // No page is dropped, since its changes would go unreported.
+  claim if succeeds {
+    result.size > 0 and every line in lines.split(file) { accounts_for(result, line) }
+  }
+
   var pages = List<Page>(), seen = Set<List<u8>>()
-  for line in lines.split(file) {
+  for done, line in lines.split(file) {
+    invariant every path in seen {
+      any page in pages { page.path == path }
+    }
+
+    invariant every earlier in lines.split(file)[..done] { accounts_for(pages, earlier) }
+
     if line.content().is_empty() { continue }
     text = line.bytes.utf8() else fail Problem.not_a_page(line.number)
     page = Page.parse(text) else fail Problem.not_a_page(line.number)
