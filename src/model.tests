@@ -28,15 +28,23 @@ fn spell(letters: [Letter], is_escaped: Bool) -> Text {
   "/" + letters.map(letter => if is_escaped { letter.escaped } else { letter.plain }).join("")
 }
 
+fn Bot.spell(self, is_upper: Bool) -> Text {
+  if is_upper { @written.upper_ascii() } else { @written }
+}
+
+fn ModelRule.text(self) -> Text {
+  field = if @allows { "Allow" } else { "Disallow" }
+  anchor = if @is_anchored { "$" } else { "" }
+  "{field}: {spell(@letters, @is_escaped)}{anchor}"
+}
+
+fn ModelRule.respelled(self) -> ModelRule { ModelRule { ..self, is_escaped: not @is_escaped } }
+
 fn Entry.text(self) -> Text {
   match self {
-    :agent(bot, true) => "USER-AGENT:{bot.written.upper_ascii()}"
-    :agent(bot, false) => "User-agent: {bot.written}"
-    :rule(rule) => {
-      field = if rule.allows { "Allow" } else { "Disallow" }
-      anchor = if rule.is_anchored { "$" } else { "" }
-      "{field}: {spell(rule.letters, rule.is_escaped)}{anchor} # why"
-    }
+    :agent(bot, is_upper) =>
+      (if is_upper { "USER-AGENT:" } else { "User-agent: " }) + bot.spell(is_upper)
+    :rule(rule) => "{rule.text()} # why"
     :empty_disallow => "Disallow:"
     :blank => ""
     :crawl_delay => "Crawl-delay: 1"
@@ -53,71 +61,165 @@ fn matches(pattern: [Letter], page: [Letter], is_anchored: Bool) -> Bool {
   page.first() == first and matches(pattern[1..], page[1..], is_anchored)
 }
 
-// Walks up from a rule to the nearest User-agent lines, and on until another rule.
-fn bots_above(above: [Entry]) -> List<Bot> {
-  var bots = List<Bot>()
-  for entry in reverse above {
-    if entry is :agent(bot, _) { bots.push(bot) }
-    if bots.size > 0 and entry is :rule(_) | :empty_disallow { break }
+// Walks up from a rule to the nearest User-agent lines, and on until another rule. Returns the
+// first of them that names the bot, as the report shows it.
+fn agent_above(above: [Entry], bot: Bot) -> Text? {
+  var agent: Text? = none, has_seen_agent = false
+  for index, entry in reverse above {
+    if entry is :agent(named, is_upper) {
+      has_seen_agent = true
+      if named == bot {
+        agent = "User-agent: {bot.spell(is_upper)}, line {index + 1}"
+      }
+    }
+
+    if has_seen_agent and entry is :rule(_) | :empty_disallow { break }
   }
 
-  bots
+  agent
 }
 
-// Whether the page is open, and how the report should begin to say why.
-fn judge(file_name: Str, file: [Entry], bot: Bot, page: [Letter]) -> (Bool, Text) {
-  followed = if is_named(file, bot) { bot } else { Bot.general }
-  var matching = List<(Int, Bool, Int)>()
+// The bot's name as the file first spells it, or none if it isn't named.
+fn name_in(file: [Entry], bot: Bot) -> Text? {
+  for entry in file {
+    if entry is :agent(named, is_upper) and named == bot { return bot.spell(is_upper) }
+  }
+
+  none
+}
+
+data Followed { rule: ModelRule, place: Text, agent: Text }
+
+fn followed_rules(file_name: Str, file: [Entry], bot: Bot) -> List<Followed> {
+  group = if name_in(file, bot) is none { Bot.general } else { bot }
+  var followed = List<Followed>()
   for index, entry in file {
-    :rule(rule) = entry else continue
-    if bots_above(file[..index]).has(followed) and matches(rule.letters, page, rule.is_anchored) {
-      length = rule.letters.sum(letter => letter.length) + (if rule.is_anchored { 1 } else { 0 })
-      matching.push((-length, not rule.allows, index + 1))
+    if entry is :rule(rule) and agent_above(file[..index], group) is some(agent) {
+      followed.push(Followed { rule, place: "{file_name}:{index + 1}", agent })
     }
   }
 
-  (_, is_closed, line_number) = matching.min() else return (true, "no rule matches")
-  (not is_closed, "{file_name}:{line_number}")
+  followed
 }
 
-fn is_named(file: [Entry], bot: Bot) -> Bool {
-  file.any(entry => entry is :agent(named, _) and named == bot)
+fn ModelRule.length(self) -> Int {
+  @letters.sum(letter => letter.length) + (if @is_anchored { 1 } else { 0 })
 }
 
-fn expected_changes(before: [Entry], after: [Entry], pages: [Letters]) -> List<Text> {
-  var rows = List<Text>()
-  for bot in Bot.all {
-    if bot is not :general and not is_named(before + after, bot) { continue }
-    for page in pages {
-      (was_open, was) = judge("old.txt", before, bot, page)
-      (is_open, now) = judge("proposed.txt", after, bot, page)
-      effect = if is_open { "OPENS" } else { "CLOSES" }
-      if was_open != is_open {
-        rows.push_unique("{bot.written} {effect} {spell(page, false)} was: {was} now: {now}")
+fn judge(rules: [Followed], page: [Letter]) -> Followed? {
+  matching = rules.filter(line => matches(line.rule.letters, page, line.rule.is_anchored))
+  matching.min_by(line => (-line.rule.length(), not line.rule.allows))
+}
+
+fn explain(deciding: Followed?) -> Text {
+  line = deciding else return "no rule matches"
+  "{line.place}  {line.rule.text()}  (under {line.agent})"
+}
+
+fn has_rule(rules: [Followed], rule: ModelRule) -> Bool {
+  rules.any(line => line.rule == rule or line.rule == rule.respelled())
+}
+
+data Reason { effect: Text, cause: Text, was: Text, now: Text }
+
+// Returns none if the page's verdict stays the same.
+fn reason_for(old_rules: [Followed], proposed_rules: [Followed], page: [Letter]) -> Reason? {
+  was = judge(old_rules, page)
+  now = judge(proposed_rules, page)
+  is_open = now?.rule.allows else true
+  if is_open == (was?.rule.allows else true) { return none }
+
+  cause = match (was, now) {
+    (_, some(line)) if not has_rule(old_rules, line.rule) => "{line.place} now applies"
+    (some(line), _) if not has_rule(proposed_rules, line.rule) => "{line.place} no longer applies"
+    else => panic("a verdict only changes if a rule was added or taken away")
+  }
+
+  Reason {
+    effect: if is_open { "OPENS" } else { "CLOSES" },
+    cause,
+    was: explain(was),
+    now: explain(now),
+  }
+}
+
+data ModelPage { letters: Letters, is_escaped: Bool }
+data ModelSite { before: List<Entry>, after: List<Entry>, pages: List<ModelPage> }
+
+fn ModelSite.changes(self, bot: Bot) -> Map<Reason, List<Text>> {
+  old_rules = followed_rules("old.txt", @before, bot)
+  proposed_rules = followed_rules("proposed.txt", @after, bot)
+  var changes = Map<Reason, List<Text>>()
+  for index, page in @pages {
+    if @pages[..index].any(earlier => earlier.letters == page.letters) { continue }
+    reason = reason_for(old_rules, proposed_rules, page.letters) else continue
+    changes.get_or_insert(reason, []).push(spell(page.letters, page.is_escaped))
+  }
+
+  changes
+}
+
+// The bots to report on, in order, each with the name that it's shown by.
+fn ModelSite.compared(self, chosen: [Bot]) -> Map<Bot, Text> {
+  var names = Map<Bot, Text>()
+  for bot in chosen { names[bot] = bot.written }
+  if not chosen.is_empty() { return names }
+
+  for bot in [Bot.ant, :anteater] {
+    if name_in(@before + @after, bot) is some(name) { names[bot] = name }
+  }
+
+  names[:general] = "*"
+  names
+}
+
+fn ModelSite.remark(self, bot: Bot) -> Text {
+  if bot is :general { return " (every crawler that neither file names)" }
+  match (name_in(@before, bot), name_in(@after, bot)) {
+    (none, some(_)) => " (now named, so it follows only the groups that name it)"
+    (some(_), none) => " (no longer named, so it follows the * groups)"
+    else => ""
+  }
+}
+
+data Report { lines: List<Text> = [], opened: Int = 0, closed: Int = 0 }
+
+fn ModelSite.expected_report(self, chosen: [Bot]) -> Report {
+  var report = Report {}
+  for bot, name in @compared(chosen) {
+    changes = @changes(bot)
+    if changes.size > 0 { report.lines.push("  {name}{@remark(bot)}") }
+    for reason, pages in changes {
+      report.lines.push(
+        "    {reason.effect} {pages.size.with_noun("page", "pages")} because {reason.cause}"
+      )
+      report.lines.push("      was: {reason.was}")
+      report.lines.push("      now: {reason.now}")
+      for page in pages { report.lines.push("        {page}") }
+      if reason.effect == "OPENS" {
+        report.opened += pages.size
+      } else {
+        report.closed += pages.size
       }
     }
   }
 
-  rows.sorted()
+  if report.lines.is_empty() { report.lines.push("  no verdict changes") }
+  report
 }
 
-fn reported_changes(output: Str) -> List<Text> {
-  var rows = List<Text>(), bot = "", effect = "", reasons = ""
-  for line in output.lines() {
-    text = line.trim_start()
-    match line.size - text.size {
-      2 => bot = text.cut(' ').0.lower_ascii()
-      4 => {
-        effect = text.cut(' ').0
-        reasons = ""
-      }
-      6 => reasons.add(" {text.cut_text("  ").0}")
-      8 => rows.push("{bot} {effect} {text}{reasons}")
-      else => {}
-    }
-  }
+// Checks all that's printed about the changes, and the exit code. The model has no warnings.
+fn ModelSite.check(self, chosen: [Bot]) {
+  result = run_command("a" + chosen.map(bot => " -c '{bot.written}'").join(""))
+  expected = @expected_report(chosen)
+  changes = result.stdout.cut_text("\n\n").0.cut_text("\n  warning: ").0
+  expect result.stderr == ""
+  expect changes.cut('\n').1 == expected.lines.join("\n")
+  expect result.stdout.contains("({expected.closed} closed, {expected.opened} opened)")
 
-  rows.sorted()
+  needs_review =
+    expected.opened + expected.closed > 0 or result.stdout.contains("warning: proposed.txt")
+  expect result.exit_code == if needs_review { 1 } else { 0 }
 }
 
 // Random entries alone would seldom make a group with several rules.
@@ -131,28 +233,40 @@ fn entries(sections: [Section]) -> List<Entry> {
   )
 }
 
+fn Entry.respelled(self) -> Entry {
+  if self is :rule(rule) { :rule(rule.respelled()) } else { self }
+}
+
 test "the report has just the changes that the model finds, with the same lines" (
   removed: List<Section>,
   kept: List<Section>,
   added: List<Entry>,
-  longer_pages: List<Letters>,
+  is_respelled: Bool,
+  longer_pages: List<ModelPage>,
+  chosen: List<Bot>,
 ) with scenarios {
-  before = entries(removed + kept)
-  after = added + entries(kept) + added
-  var pages = longer_pages + [[]]
-  for letter in Letter.all { pages.push([letter]) }
+  var site = ModelSite {
+    before: entries(removed + kept),
+    after: added
+      + entries(kept).map(entry => if is_respelled { entry.respelled() } else { entry })
+      + added,
+    pages: longer_pages + [ModelPage { letters: [], is_escaped: false }],
+  }
 
-  old_text = before.map(entry => entry.text()).join("\n")
-  proposed_text = after.map(entry => entry.text()).join("\r\n")
-  page_list = pages.map(page => spell(page, false)).join("\n")
+  for letter in Letter.all {
+    site.pages.push(ModelPage { letters: [letter], is_escaped: false })
+  }
+
+  old_text = site.before.map(entry => entry.text()).join("\n")
+  proposed_text = site.after.map(entry => entry.text()).join("\r\n")
+  page_list = site.pages.map(page => spell(page.letters, page.is_escaped)).join("\n")
   files: [(Str, [u8])] = [
     ("a/old.txt", old_text),
     ("a/proposed.txt", proposed_text),
     ("a/pages.txt", page_list),
   ]
   scenarios.run(program.main, autostart: false, files: files, () => {
-    result = run_command("a")
-    expect result.stderr == ""
-    expect reported_changes(result.stdout) == expected_changes(before, after, pages)
+    site.check([])
+    site.check(chosen)
   })
 }
