@@ -136,6 +136,82 @@ test "a stray file in a folder of sites doesn't stop them from being audited" wi
   })
 }
 
+// How a site differs from one with no edit, and the exit code that it calls for.
+table Condition | file: Str      | text: Str     | exit_code: Int {
+  unchanged     | "notes.txt"    | ""            | 0
+  only_opens    | "proposed.txt" | ""            | 1
+  only_closes   | "old.txt"      | ""            | 1
+  binary_old    | "old.txt"      | "U\u{0}"      | 2
+  binary_edit   | "proposed.txt" | "U\u{0}"      | 2
+  no_pages      | "pages.txt"    | "/robots.txt" | 2
+  bad_page      | "pages.txt"    | "/\nabout"    | 2
+  denied        | "old.txt"      | ""            | 2
+}
+
+test "each site is audited whatever the others are like, and the worst sets the code"
+    with scenarios {
+  conditions = [each(Condition.all), each(Condition.all)]
+  scenarios.run(main, autostart: false, () => {
+    for index, condition in conditions {
+      scenarios.write_file("sites/{index}/old.txt", general_only)
+      scenarios.write_file("sites/{index}/proposed.txt", general_only)
+      scenarios.write_file("sites/{index}/pages.txt", some_pages)
+      path = "sites/{index}/{condition.file}"
+      scenarios.write_file(path, condition.text)
+      if condition is :denied {
+        scenarios.main_host().edit_disk(disk => disk.denied.push(path))
+      }
+    }
+
+    for command in ["sites", "sites/0 sites/1"] {
+      result = run_command(command)
+      expect result.exit_code == max(conditions[0].exit_code, conditions[1].exit_code)
+      for index, condition in conditions {
+        expect result.stdout.contains("sites/{index} (4 pages)") == (condition.exit_code != 2)
+        expect result.stderr.contains("sites/{index}/{condition.file}")
+          == (condition.exit_code == 2)
+      }
+    }
+  })
+}
+
+const scraps: List<Text> = [
+  "\nUser-agent: ",
+  "\nAllow: /",
+  "\nDisallow: /",
+  "\nDisalow",
+  "Googlebot",
+  "\n",
+  "\r",
+  " ",
+  "\t",
+  ":",
+  "#",
+  "/",
+  "..",
+  "?",
+  "*",
+  "$",
+  "%",
+  "%2",
+  "e",
+  "é",
+  "\u{feff}",
+]
+
+fn garbled(picks: [u8]) -> Text {
+  "User-agent: *\n" + picks.map(pick => scraps[pick % scraps.size]).join("")
+}
+
+// A panic on one site would stop the rest from being audited.
+test "a garbled robots.txt is still audited" (old_picks: List<u8>, proposed_picks: List<u8>)
+    with scenarios {
+  with_site(garbled(old_picks), garbled(proposed_picks), "/\n/e\n/é\n/%\n/*$\n/?", () => {
+    result = run_command("sites")
+    expect result.stderr == "" and result.stdout.contains("1 site audited")
+  })
+}
+
 test "a file can't send control codes to the terminal" with scenarios {
   with_site("", "User-agent: *\nDisallow:\t/\u{1b}c", "/%1Bc", () => {
     expect run_command("sites").stdout.contains("Disallow: /\u{fffd}c")
