@@ -20,6 +20,9 @@ pub data Line { number: Int, bytes: List<u8> }
 
 // A line may end in LF, CR LF or CR. Drops a byte-order mark, and the blanks around each line.
 pub fn split(file: [u8]) -> List<Line> {
+  // The report tells rules apart by their lines' numbers.
+  claim every index, line in result { line.number == index + 1 }
+
   text = (file.strip_prefix("\u{feff}") else file).replace("\r\n", "\n")
   var lines = List<Line>()
   for index, bytes in text.split_in(ascii_set("\r\n")) {

@@ -17,3 +17,35 @@ test "a comment, a misspelling or a line with no colon has no field" {
       .field()
     is none
 }
+
+table Ending | text: Str {
+  lf         | "\n"
+  cr         | "\r"
+  cr_lf      | "\r\n"
+}
+
+data Written { field: Field, value: List<u8>, is_padded: Bool, has_comment: Bool, ending: Ending }
+
+// What's left of the generated bytes without those that would end the value.
+fn Written.whole_value(self) -> List<u8> {
+  @value.filter(byte => byte is not '#' | '\r' | '\n').trim()
+}
+
+test "fields and values read back, whatever bytes they hold" (written: List<Written>) {
+  var file = List<u8>()
+  for entry in written {
+    pad = if entry.is_padded { " \t" } else { "" }
+    comment = if entry.has_comment { "# Allow: / # old" } else { "" }
+    file += concat([
+      "{pad}{entry.field.title}{pad}:{pad}",
+      entry.whole_value(),
+      "{pad}{comment}{entry.ending.text}",
+    ])
+  }
+
+  read = split(file)
+  expect read.size == written.size + 1
+  for index, entry in written {
+    expect read[index].field() == entry.field and read[index].value() == entry.whole_value()
+  }
+}
