@@ -99,6 +99,16 @@ test "a leftover line that hides the site fails the audit, though nothing change
   })
 }
 
+test "only the proposal is warned of hiding the site, whatever --crawler says" with scenarios {
+  hidden = "User-agent: Googlebot\nDisallow: /"
+  (old_text, proposed_text, exit_code) = each(("", hidden, 1), (hidden, "", 0))
+  with_site(old_text, proposed_text, some_pages, () => {
+    result = run_command("sites --crawler Bingbot")
+    expect result.exit_code == exit_code
+    expect result.stdout.contains("every listed page is closed to Googlebot") == (exit_code == 1)
+  })
+}
+
 test "--crawler chooses crawlers, whether or not the files name them" with scenarios {
   with_site("", with_googlebot, some_pages, () => {
     output = run_command("sites --crawler Bingbot -c bingbot").stdout

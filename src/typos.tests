@@ -9,3 +9,8 @@ test "the nearest field is suggested, if any is near" {
   expect nearest_field(each("Alow", "Allowed")) == :allow
   expect nearest_field(each("", "Noindex", "https", "<html>")) is none
 }
+
+test "a third of a title may be wrong, and no more" {
+  expect nearest_field("Disalxxx") == :disallow
+  expect nearest_field("Disaxxxx") is none
+}

@@ -10,6 +10,8 @@ fn mistakes_in(line: Str) -> List<Mistake> {
 test "sound lines get no warning" {
   expect mistakes_in(each("", "# Disalow: /", "DISALLOW:", "allow : *.js", "Crawl-delay: 5")) == []
   expect mistakes_in(each("Sitemap: https://a.example/map.xml", "Host: a.example")) == []
+  expect mistakes_in(each("Clean-param", "Request-rate", "Visit-time") + ": 1") == []
+  expect mistakes_in(each("Content-Signal", "Content-Usage") + ": search=yes") == []
   expect mistakes_in("User-agent: " + each("*", "MJ12bot", "Googlebot/2.1", "Googlebot*")) == []
 }
 
@@ -34,6 +36,12 @@ test "a value that can't mean what it says is reported" {
   expect mistakes_in("User-agent:" + each("", "*bot")) == [:no_name]
   expect mistakes_in("User-agent: Googlebot, Bingbot") == [:name_cut_short("Googlebot")]
   expect mistakes_in(each("User-agent: a Disallow: /", "Allow: /aUser-agent: b")) == [:two_fields]
+  expect mistakes_in("Disallow: /a Sitemap: /map.xml") == [:two_fields]
+}
+
+test "warnings of either kind come in the order of their lines" {
+  expect mistakes("Disallow: /\nDisalow: /")
+    == [(1, :rule_without_group), (2, :misspelled(:disallow))]
 }
 
 test "no line with content is ignored without a warning" (file: List<u8>) {
