@@ -60,7 +60,10 @@ fn audit_folder(top: Folder, chosen: [Crawler], edit totals: Totals) {
   claim (totals.proposed_warnings > old totals.proposed_warnings) == has_read_a_mistake()
 
   found = sites.find(top) catch problem { return report_unreadable(problem, edit totals) }
-  for folder in found {
+  for done, folder in found {
+    // A site that can't be read doesn't stop the next from being tried.
+    invariant every earlier in found[..done] { Folder.read_site(earlier) called }
+
     site = folder.read_site() catch problem {
       report_unreadable(problem, edit totals)
       continue
