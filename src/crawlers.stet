@@ -49,9 +49,8 @@ pub fn without_repeats(all: [Crawler]) -> List<Crawler> {
   claim has_no_repeats(result)
 
   var by_key = Map<Text, Crawler>()
-  for done, crawler in all {
+  for crawler in all {
     invariant every key, kept in by_key { kept.key == key and all.has(kept) }
-    invariant every seen in all[..done] { by_key.has(seen.key) }
 
     if not by_key.has(crawler.key) { by_key[crawler.key] = crawler }
   }

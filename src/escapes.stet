@@ -124,9 +124,6 @@ pub proof fn different_paths_stay_apart(a: [u8], b: [u8]) {
   claim same_characters(a, b)
 
   if not a.is_empty() and not b.is_empty() {
-    prove first_spelling(a)[0] == normal_form(a)[0] == first_spelling(b)[0]
-    prove first_spelling(a).size == first_spelling(b).size
-    prove first_spelling(a) == first_spelling(b)
     different_paths_stay_apart(a[first_size(a)..], b[first_size(b)..])
   }
 }

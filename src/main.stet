@@ -79,23 +79,23 @@ fn audit_all(options: Options) -> u8 {
   claim every folder in options.folders { has_searched(folder.path()) }
   claim reads_every_site()
 
-  // So 0 means that all was read, and that there's nothing to review.
+  // 0 means that all was read, and that there's nothing to review.
   claim (result == 2) == (has_failed_to_read() or Stdout.flush returned :failed(_))
   claim if result != 2 {
     result == if has_read_a_change(options.chosen) or has_read_a_mistake() { 1 } else { 0 }
   }
 
   var totals = Totals {}
-  for done, folder in options.folders {
-    invariant every earlier in options.folders[..done] { has_searched(earlier.path()) }
-    invariant reads_every_site()
+  for folder in options.folders {
     invariant totals.unreadable >= 0,
       totals.opened >= 0,
       totals.closed >= 0,
       totals.proposed_warnings >= 0
-    invariant (totals.proposed_warnings > 0) == has_read_a_mistake()
-    invariant (totals.unreadable > 0) == has_failed_to_read()
-    invariant (totals.opened + totals.closed > 0) == has_read_a_change(options.chosen)
+
+    // The totals, which set the exit code, stand for all that has been read so far.
+    invariant (totals.unreadable > 0) == has_failed_to_read(),
+      (totals.opened + totals.closed > 0) == has_read_a_change(options.chosen),
+      (totals.proposed_warnings > 0) == has_read_a_mistake()
 
     audit_folder(Folder { name: folder.text(), path: folder.path() }, options.chosen, edit totals)
   }

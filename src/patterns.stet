@@ -35,7 +35,6 @@ pub fn Pattern.new(written: [u8]) -> Pattern {
   pieces = parts[1..].map(part => escapes.normalize(part))
   is_anchored = written.ends_with("$")
   length = prefix.size + pieces.sum(piece => 1 + piece.size) + (if is_anchored { 1 } else { 0 })
-  prove are_normal_parts(prefix, pieces, body)
   prove every path: List<u8> {
     covers(written, path)
       == (path.starts_with(prefix) and can_place(pieces, path[prefix.size..], is_anchored))
@@ -106,6 +105,8 @@ pub proof fn spellings_are_judged_alike(
   claim Pattern(rule).length == Pattern(respelled_rule).length
 
   escapes.spelling_is_ignored(rule, respelled_rule)
+
+  // Both pages have one normal form, so it's enough to compare the rules on that.
   escapes.spelling_is_ignored(page, respelled_page)
   spellings_cover_the_same(rule, respelled_rule, normal_form(page))
 }

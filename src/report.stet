@@ -96,7 +96,6 @@ fn Edit.crawlers(self) -> List<Crawler> {
     crawler => not crawler.is_general()
   )
   listed = crawlers.without_repeats(named).sorted_by(crawler => crawler.key) + [crawlers.general]
-  prove listed[listed.size - 1].key == "*"
   prove every crawler: Crawler {
     if crawler.key != "*" and @names(crawler) {
       any other in named { other.key == crawler.key }
@@ -105,10 +104,6 @@ fn Edit.crawlers(self) -> List<Crawler> {
 
   prove every crawler in named {
     any other in listed { other.key == crawler.key }
-  }
-
-  prove every crawler: Crawler {
-    if not @names(crawler) { @treats_alike("*", crawler.key) }
   }
 
   listed

@@ -18,29 +18,14 @@ spec fn is_boundary(written: [u8], end: Int) -> Bool {
   0 <= end <= written.size and (end == written.size or written[end] is '*' | '$')
 }
 
-proof fn first_character_is_whole(written: [u8], end: Int) {
-  require end > 0, is_boundary(written, end)
-  claim first_size(written) <= end
-  claim normal_form(written[..end])
-    == first_spelling(written) + normal_form(written[first_size(written)..end])
-
-  prove first_size(written[..end]) == first_size(written)
-  prove first_spelling(written[..end]) == first_spelling(written)
-}
-
 proof fn normal_form_splits(written: [u8], end: Int) {
   require is_boundary(written, end)
   claim normal_form(written).size
     == normal_form(written[..end]).size + normal_form(written[end..]).size
 
   if end > 0 {
-    first_character_is_whole(written, end)
     normal_form_splits(written[first_size(written)..], end - first_size(written))
   }
-}
-
-proof fn starts_with_both(path: [u8], a: [u8], b: [u8]) {
-  claim path.starts_with(a + b) == (path.starts_with(a) and path[a.size..].starts_with(b))
 }
 
 proof fn plain_start_covers_itself(written: [u8], end: Int, path: [u8]) {
@@ -53,8 +38,6 @@ proof fn plain_start_covers_itself(written: [u8], end: Int, path: [u8]) {
   if end > 0 {
     size = first_size(written)
     first = first_spelling(written)
-    first_character_is_whole(written, end)
-    starts_with_both(path, first, normal_form(written[size..end]))
     if path.starts_with(first) {
       plain_start_covers_itself(written[size..], end - size, path[first.size..])
     }
@@ -83,13 +66,10 @@ proof fn parts_cover_the_same(
   end = body.find_or_end('*')
   is_anchored = written.ends_with("$")
   first_part(prefix, pieces, body, end)
-  prove body[..end] == written[..end]
   plain_start_covers_itself(written, end, path)
   if path.starts_with(prefix) {
     rest = path[prefix.size..]
     if end < body.size {
-      prove written[end + 1..].ends_with("$") == is_anchored
-      prove is_body(body[end + 1..], written[end + 1..])
       prove every at in 0..rest.size + 1 {
         covers(written[end + 1..], rest[at..])
           == (appears_at(rest, pieces[0], at)
@@ -104,8 +84,6 @@ proof fn parts_cover_the_same(
         )
       }
     }
-
-    prove covers(written[end..], rest) == can_place(pieces, rest, is_anchored)
   }
 }
 
@@ -116,12 +94,9 @@ proof fn parts_add_up(written: [u8], body: [u8], prefix: [u8], pieces: [List<u8>
     == prefix.size + pieces.sum(piece => 1 + piece.size) + written.size - body.size
 
   end = body.find_or_end('*')
-  first_part(prefix, pieces, body, end)
-  prove body[..end] == written[..end]
   normal_form_splits(written, end)
   if end < body.size {
     parts_add_up(written[end + 1..], body[end + 1..], pieces[0], pieces[1..])
-    prove normal_form(written[end..]).size == 1 + normal_form(written[end + 1..]).size
   }
 }
 
@@ -153,7 +128,6 @@ proof fn spellings_cover_the_same(a: [u8], b: [u8], path: [u8]) {
   claim covers(a, path) == covers(b, path)
 
   if not a.is_empty() {
-    prove first_spelling(a) == first_spelling(b)
     prove every at in 0..path.size + 1 {
       covers(a[first_size(a)..], path[at..]) == covers(b[first_size(b)..], path[at..])
     } by {
