@@ -5,6 +5,8 @@ Where SPEC.md is silent, the program follows RFC 9309. These are the choices tha
 
 - **Should a misspelled field be obeyed?** Google obeys a few, such as `Disalow`, and other crawlers don't. Here the line is reported, and has no effect on a verdict.
 - **Should `Googlebot-Image` fall back on the `Googlebot` group?** Some vendors' crawlers do. Here each name stands alone, and a crawler that isn't named follows the general group (`*`).
+- **Should a `%` that begins no escape equal `%25`?** Rule 4 could be read that way. Here it stays as written, so `/100%-wool` isn't `/100%25-wool`, and `Disallow: /*%` closes every page whose normalized path has an escape.
+- **Should a site's folder be searched for more sites?** Here it isn't, so that it can hold backups. If a folder of sites has all three of a site's files too, it's audited as one site.
 
 ## Rules that must always hold
 1. The longest matching rule wins, and allow wins a tie, whatever order the lines are in.
@@ -17,6 +19,7 @@ Where SPEC.md is silent, the program follows RFC 9309. These are the choices tha
 ## Other rules
 - A rule's length is its bytes once escapes are normalized, so `%61` counts as 1 and `é` as 6. Each `*` and `$` counts as 1.
 - A reserved character differs from its escape, so `/a%2Fb` isn't `/a/b`. In a rule, `%2A` and `%24` match an ordinary `*` and `$`.
+- A `*` stands for bytes of the normalized path, so it may end inside an escape: `/*A9` matches `/é`, which is `/%C3%A9`.
 - Paths are case-sensitive. Fields and crawlers' names aren't.
 - A name is the letters, digits, `-`, `_` and inner dots that a User-agent value starts with, so `Googlebot/2.1` is Googlebot.
 - Only an Allow or a Disallow, even an empty one, ends a group's list of crawlers. A blank line, Crawl-delay or Sitemap doesn't.

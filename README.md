@@ -58,11 +58,35 @@ Without `--crawler`, it compares every crawler that either file names, and `*` f
 It only reads the folders that you name, and fetches nothing. It reads robots.txt as RFC 9309 describes, and some real crawlers are more forgiving: NOTES.md has the details. Eighty sites, each with 10,000 pages, 1,000 rules and a small edit, take about a second.
 
 ## What's proved, and what's tested
-These are proved for all rules and pages, once the files have been read:
-- A rule matches a page exactly when its wildcards can be filled in to give the start of the page's path, or all of it if the rule ends in `$`.
-- No matching rule is longer than the one that decides, and allow wins a tie.
-- A crawler that's named gets the rules of every group that names it, and no others. Any other crawler gets those of every `*` group.
-- For each crawler that's compared, every page whose verdict changes is found, and no other.
-- The rule that's blamed decides that page in one version, and the crawler doesn't have it in the other.
+The numbers are those of the rules in NOTES.md. Each proof covers every input, for a run that finishes.
 
-These are only tested: reading lines, groups and page lists; escapes and measuring a rule's length; that a page is open if no rule matches; choosing the crawlers to compare; the warnings; printing the report; and handling files that can't be read. One test compares whole reports with a separate, slow model, on generated files.
+**Verdicts (1 to 3).** Proved, starting from a file's lines:
+- Each Allow or Disallow with a path belongs to the User-agent lines of its own group, and no others.
+- A crawler that's named gets the rules of every group that names it, and no others. Any other crawler gets those of every `*` group.
+- A page is closed exactly when one of those is a matching Disallow that's longer than every matching Allow.
+
+Splitting a file into lines, and reading a line's field, value and crawler's name, are only tested.
+
+**Wildcards and escapes (1 and 4).** Proved, starting from a rule's path as it's written:
+- A rule matches exactly when its wildcards can be filled in to give the start of the page's normalized path, or all of it if the rule ends in `$`. Its length is that of its normalized spelling.
+- Writing a character plainly or escaped, in a rule or a page's path, changes neither the match nor the length. The exceptions are reserved characters, `%`, and a rule's `*` and final `$`.
+- Paths with different characters stay different when they're normalized, if each `%` in them begins an escape.
+
+Taking the path from a listed URL, and resolving its `.` and `..`, are only tested.
+
+**Changes (5).** Proved:
+- Without `--crawler`, each crawler that either file names is compared once. So is `*`, which has the same rules as every other crawler.
+- For each crawler that's compared, every page whose verdict changes is found and counted, and no other.
+- The rule that's blamed decides that page in one version, and the crawler doesn't have it in the other. That a respelled rule counts as the same one is only tested.
+
+Printing is only tested. On generated files, one test compares every line that's printed about a change, including the responsible line, with a separate, slow model.
+
+**Exit codes (6).** Proved, once the command line has been accepted:
+- Every named folder is searched, and every site that's found is tried, whatever became of the others. In a folder of sites, only plain files and hidden names are left out.
+- A site is only audited if its own three files were read, and no listed page is dropped but a repeat or /robots.txt.
+- The code is 2 exactly when a folder or a site was found unreadable, or the report couldn't be written.
+- Otherwise it's 0 exactly when no proposed file has a warning, and no listed page changes its verdict for any crawler at all, or with `--crawler`, for any that was chosen.
+
+Which lines get a warning, that sound files are accepted, and that UTF-16 is refused are only tested.
+
+**Checked at run time.** Some indexes and sums are checked as the program runs, and so is finding the User-agent line to print beside a rule. If a check failed, the audit would stop with code 101. That none does is only tested, on garbled files among others.
