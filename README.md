@@ -75,7 +75,7 @@ Splitting a file into lines, and reading a line's field, value and crawler's nam
 Taking the path from a listed URL, and resolving its `.` and `..`, are only tested.
 
 **Changes (5).** Proved:
-- Without `--crawler`, each crawler that either file names is compared once. So is `*`, which has the same rules as every other crawler.
+- Without `--crawler`, each crawler that either file names is compared once. So is `*`, which has the same rules as every crawler that neither names.
 - For each crawler that's compared, every page whose verdict changes is found and counted, and no other.
 - The rule that's blamed decides that page in one version, and the crawler doesn't have it in the other. That a respelled rule counts as the same one is only tested.
 

@@ -17,6 +17,11 @@ type Folders = List<cli.File> where it.size > 0
 
 Options is cli.Cli { folders as "FOLDER", chosen as "-c --crawler NAME" }
 
+// A site that couldn't be read is never reported on.
+claim before report.audit(name, site, _, _) {
+  any Folder.read_site(folder) returned contents { folder.name == name and contents == site }
+}
+
 fn exit_code(totals: Totals) -> u8 {
   if totals.unreadable > 0 { return 2 }
   if totals.opened > 0 or totals.closed > 0 or totals.proposed_warnings > 0 { 1 } else { 0 }

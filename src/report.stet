@@ -181,6 +181,8 @@ fn Edit.compare(self, crawler: Crawler, listed: [Page], edit totals: Totals) -> 
 // True if a page's verdict changes for a chosen crawler, or for any crawler at all if none is
 // chosen.
 pub spec fn has_changed_verdict(site: Site, chosen: [Crawler]) -> Bool {
+  opaque  // The proofs in main.stet are much quicker if they don't look inside.
+
   any crawler: Crawler {
     (chosen.is_empty() or chosen.has(crawler)) and Edit(site).affects(crawler.key, site.pages)
   }
@@ -200,6 +202,18 @@ pub fn audit(name: Str, site: Site, chosen: [Crawler], edit totals: Totals) {
   claim (totals.proposed_warnings > old totals.proposed_warnings) == has_proposed_warning(site)
   claim totals.unreadable == old totals.unreadable
 
+  // Each crawler is compared, even after another has shown a change.
+  claim if chosen.is_empty() {
+    Edit.compare.calls.size == Edit(site).crawlers().size
+      and every crawler in Edit(site).crawlers() {
+        Edit.compare(Edit(site), crawler, site.pages) called
+      }
+  }
+
+  claim every crawler in crawlers.without_repeats(chosen) {
+    Edit.compare(Edit(site), crawler, site.pages) called
+  }
+
   proposal = Edit(site)
   print(0, "{name} ({site.pages.size.with_noun("page", "pages")})")
   var has_changes = false
@@ -207,6 +221,10 @@ pub fn audit(name: Str, site: Site, chosen: [Crawler], edit totals: Totals) {
   prove has_changed_verdict(site, chosen)
     == any crawler in compared { proposal.affects(crawler.key, site.pages) }
   for done, crawler in compared {
+    invariant every earlier in compared[..done] {
+      Edit.compare(proposal, earlier, site.pages) called
+    }
+
     invariant totals.opened >= old totals.opened, totals.closed >= old totals.closed
     invariant has_changes == (totals.opened + totals.closed > old totals.opened + old totals.closed)
     invariant has_changes
