@@ -27,6 +27,12 @@ test "where one rule replaces another, the new one is blamed" {
   expect changes("Allow: /a/b", "\nDisallow: /a/") == ["/a/b closed gained_rule 2"]
 }
 
+test "a new rule that makes no difference isn't blamed for a removal" {
+  expect changes("Disallow: /a/", "Allow: /") == ["/a/b open lost_rule 1"]
+  expect changes("Disallow: /\nAllow: /a/b", "Disallow: /\n\nDisallow: /a")
+    == ["/a/b closed lost_rule 2"]
+}
+
 test "moving, repeating or respelling rules changes nothing" {
   expect changes("Disallow: /\nAllow: /a", "allow: /%61\nAllow: /a\nDisallow: /*") == []
 }
