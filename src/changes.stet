@@ -20,6 +20,22 @@ spec fn includes(version: [Rule], directive: Directive) -> Bool {
   any rule in version { rule.directive == directive }
 }
 
+spec fn shared_rules(old_rules: [Rule], proposed_rules: [Rule]) -> [Rule] {
+  proposed_rules.filter(rule => includes(old_rules, rule.directive))
+}
+
+// Putting a lost rule back would undo the change. A gained rule would make the change by itself, or
+// else taking out the gained rules would undo it.
+spec fn Change.blame_matters(self, old_rules: [Rule], proposed_rules: [Rule]) -> Bool {
+  rule = @responsible_rule() else return false
+  was_closed = closes(old_rules, @page.path)
+  match @cause {
+    :lost_rule => closes(proposed_rules + [rule], @page.path) == was_closed
+    :gained_rule => closes(old_rules + [rule], @page.path) != was_closed
+      or closes(shared_rules(old_rules, proposed_rules), @page.path) == was_closed
+  }
+}
+
 fn directives(version: [Rule]) -> Set<Directive> { Set.of(version.map(rule => rule.directive)) }
 
 fn missing_from(version: [Rule], others: [Rule]) -> List<Rule> {
@@ -51,6 +67,8 @@ pub fn find(old_rules: [Rule], proposed_rules: [Rule], listed: [Page]) -> List<C
       :lost_rule => old_rules.has(rule) and not includes(proposed_rules, rule.directive)
     }
   }
+
+  claim every change in result { change.blame_matters(old_rules, proposed_rules) }
 
   old_directives = directives(old_rules)
   edited = missing_from(old_rules, proposed_rules) + missing_from(proposed_rules, old_rules)
