@@ -13,7 +13,7 @@ Where SPEC.md is silent, the program follows RFC 9309. These are the choices tha
 2. A crawler with its own group never inherits the general group's rules.
 3. All the groups that name a crawler are combined before any page is judged.
 4. A rule matches just the pages that its `*` and `$` describe, whether a character is written plainly or escaped.
-5. Every changed verdict is reported, and no other, with a line that the edit really added or took away for that crawler.
+5. Every changed verdict is reported, and no other, with a line that the edit really added or took away for that crawler, and that makes a difference to the page.
 6. A site that couldn't be read is never passed off as unchanged, and doesn't stop the others from being audited.
 
 ## Other rules
@@ -27,7 +27,7 @@ Where SPEC.md is silent, the program follows RFC 9309. These are the choices tha
 - There are also warnings for an unknown field, a missing colon, two fields on one line, a rule before any group, a path that can't match, and a name that's missing or only partly read.
 - The warning that every listed page is closed is only for the proposed file, and only for `*`, Googlebot and Bingbot.
 - Warnings are shown for both files, whatever `--crawler` says. Those in old.txt don't affect the exit code.
-- If the rule that now decides a page is new to the crawler, it's blamed. Otherwise the rule that used to decide is.
+- The rule that now decides a page is blamed if adding it alone would change the verdict, or if the edit's removals alone wouldn't. Otherwise the rule that used to decide is.
 - The summary counts a verdict for each page and crawler, so a page may count several times.
 - A page is judged by its path and query, with `.` and `..` resolved. Its scheme and host are ignored, and so is a fragment or comment, with the blanks before its `#`.
 - A page that's listed twice is judged once, and /robots.txt is left out, since no rule applies to it.

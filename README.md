@@ -78,6 +78,7 @@ Taking the path from a listed URL, and resolving its `.` and `..`, are only test
 - Without `--crawler`, each crawler that either file names is compared once. So is `*`, which has the same rules as every crawler that neither names.
 - For each crawler that's compared, every page whose verdict changes is found and counted, and no other.
 - The rule that's blamed decides that page in one version, and the crawler doesn't have it in the other. That a respelled rule counts as the same one is only tested.
+- If a lost rule is blamed, putting it back would undo the change. If a new one is, it would make the change by itself, or else taking out the new rules would undo it.
 
 Printing is only tested. On generated files, one test compares every line that's printed about a change, including the responsible line, with a separate, slow model.
 

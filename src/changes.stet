@@ -24,6 +24,13 @@ spec fn shared_rules(old_rules: [Rule], proposed_rules: [Rule]) -> [Rule] {
   proposed_rules.filter(rule => includes(old_rules, rule.directive))
 }
 
+spec fn Change.blames_an_edit(self, old_rules: [Rule], proposed_rules: [Rule]) -> Bool {
+  @responsible_rule() is some(rule) and match @cause {
+    :gained_rule => proposed_rules.has(rule) and not includes(old_rules, rule.directive)
+    :lost_rule => old_rules.has(rule) and not includes(proposed_rules, rule.directive)
+  }
+}
+
 // Putting a lost rule back would undo the change. A gained rule would make the change by itself, or
 // else taking out the gained rules would undo it.
 spec fn Change.blame_matters(self, old_rules: [Rule], proposed_rules: [Rule]) -> Bool {
@@ -41,6 +48,39 @@ fn directives(version: [Rule]) -> Set<Directive> { Set.of(version.map(rule => ru
 fn missing_from(version: [Rule], others: [Rule]) -> List<Rule> {
   present = directives(version)
   others.filter(rule => not present.has(rule.directive))
+}
+
+fn kept_rules(old_rules: [Rule], proposed_rules: [Rule]) -> List<Rule> {
+  claim result == shared_rules(old_rules, proposed_rules)
+
+  present = directives(old_rules)
+  proposed_rules.filter(rule => present.has(rule.directive))
+}
+
+// Returns none if the page's verdict stays the same.
+fn change_to(page: read Page, old_rules: [Rule], proposed_rules: [Rule], kept: [Rule]) -> Change? {
+  from page, old_rules, proposed_rules
+  proved require kept == shared_rules(old_rules, proposed_rules)
+  claim (result is none)
+    == (verdict(deciding_rule(old_rules, page.path))
+      == verdict(deciding_rule(proposed_rules, page.path)))
+  claim if result is some(change) {
+    change.page == page
+      and change.before == deciding_rule(old_rules, page.path)
+      and change.after == deciding_rule(proposed_rules, page.path)
+      and change.blames_an_edit(old_rules, proposed_rules)
+      and change.blame_matters(old_rules, proposed_rules)
+  }
+
+  before = deciding_rule(old_rules, page.path)
+  after = deciding_rule(proposed_rules, page.path)
+  if verdict(before) == verdict(after) { return none }
+
+  // If the removals alone would change the verdict, they're to blame, unless the new rule would
+  // have won without them.
+  is_gained = verdict(deciding_rule(kept, page.path)) == verdict(before)
+    or (after is some(now) and before is some(was) and now.directive.outranks(was.directive))
+  Change { page, before, after, cause: if is_gained { :gained_rule } else { :lost_rule } }
 }
 
 pub fn find(old_rules: [Rule], proposed_rules: [Rule], listed: [Page]) -> List<Change> {
@@ -61,16 +101,10 @@ pub fn find(old_rules: [Rule], proposed_rules: [Rule], listed: [Page]) -> List<C
     == listed.count(page => not closes(old_rules, page.path) and closes(proposed_rules, page.path))
 
   // Some rule is always blamed, and never one that the crawler has in both versions.
-  claim every change in result {
-    change.responsible_rule() is some(rule) and match change.cause {
-      :gained_rule => proposed_rules.has(rule) and not includes(old_rules, rule.directive)
-      :lost_rule => old_rules.has(rule) and not includes(proposed_rules, rule.directive)
-    }
-  }
-
+  claim every change in result { change.blames_an_edit(old_rules, proposed_rules) }
   claim every change in result { change.blame_matters(old_rules, proposed_rules) }
 
-  old_directives = directives(old_rules)
+  kept = kept_rules(old_rules, proposed_rules)
   edited = missing_from(old_rules, proposed_rules) + missing_from(proposed_rules, old_rules)
   var found = List<Change>()
   for page in listed {
@@ -89,17 +123,7 @@ pub fn find(old_rules: [Rule], proposed_rules: [Rule], listed: [Page]) -> List<C
       continue
     }
 
-    before = deciding_rule(old_rules, page.path)
-    after = deciding_rule(proposed_rules, page.path)
-    if verdict(before) == verdict(after) { continue }
-
-    is_gained = after is some(rule) and not old_directives.has(rule.directive)
-    found.push(Change {
-      page,
-      before,
-      after,
-      cause: if is_gained { :gained_rule } else { :lost_rule },
-    })
+    if change_to(page, old_rules, proposed_rules, kept) is some(change) { found.push(change) }
   }
 
   found

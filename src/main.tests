@@ -64,6 +64,15 @@ test "a crawler that loses its group follows the general rules" with scenarios {
   })
 }
 
+test "pages that the same two lines decide may each blame a different one" with scenarios {
+  kept = "User-agent: *\nDisallow: /*z\n"
+  with_site("{kept}Allow: /shop/", "{kept}Disallow: /shop", "/\n/shop/a\n/shop/z", () => {
+    output = run_command("sites").stdout
+    expect output.contains("CLOSES 1 page because proposed.txt:3 now applies")
+    expect output.contains("CLOSES 1 page because old.txt:3 no longer applies")
+  })
+}
+
 test "both files' mistakes are shown, and only the proposal's fail the audit" with scenarios {
   misspelled = "{general_only}Disalow: /menu\n"
   with_site(general_only, misspelled, some_pages, () => {

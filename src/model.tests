@@ -111,6 +111,8 @@ fn judge(rules: [Followed], page: [Letter]) -> Followed? {
   matching.min_by(line => (-line.rule.length(), not line.rule.allows))
 }
 
+fn allows(rules: [Followed], page: [Letter]) -> Bool { judge(rules, page)?.rule.allows else true }
+
 fn explain(deciding: Followed?) -> Text {
   line = deciding else return "no rule matches"
   "{line.place}  {line.rule.text()}  (under {line.agent})"
@@ -126,11 +128,15 @@ data Reason { effect: Text, cause: Text, was: Text, now: Text }
 fn reason_for(old_rules: [Followed], proposed_rules: [Followed], page: [Letter]) -> Reason? {
   was = judge(old_rules, page)
   now = judge(proposed_rules, page)
-  is_open = now?.rule.allows else true
-  if is_open == (was?.rule.allows else true) { return none }
+  is_open = allows(proposed_rules, page)
+  if is_open == allows(old_rules, page) { return none }
 
+  kept = old_rules.filter(line => has_rule(proposed_rules, line.rule))
+  additions_matter =
+    allows(old_rules + proposed_rules, page) == is_open or allows(kept, page) != is_open
   cause = match (was, now) {
-    (_, some(line)) if not has_rule(old_rules, line.rule) => "{line.place} now applies"
+    (_, some(line)) if additions_matter and not has_rule(old_rules, line.rule) =>
+      "{line.place} now applies"
     (some(line), _) if not has_rule(proposed_rules, line.rule) => "{line.place} no longer applies"
     else => panic("a verdict only changes if a rule was added or taken away")
   }

@@ -1,7 +1,7 @@
 // Audits a site and prints what it finds, a crawler at a time.
 
 import printf
-import ./changes { Change }
+import ./changes { Cause, Change }
 import ./crawlers { Crawler }
 import ./lines { Line }
 import ./pages { Page }
@@ -133,15 +133,16 @@ fn Edit.print_reason(self, crawler: Crawler, change: Change, page_count: Int) {
   print(3, "now: {@after.explain(change.after, crawler)}")
 }
 
-// Pages that the same two lines decide are listed together.
+// Pages are listed together if the same two lines decide them, and the same one is to blame.
 fn Edit.print_changes(self, crawler: Crawler, found: [Change]) {
-  var by_lines = Map<(Int?, Int?), List<Size>>()
+  var by_reason = Map<(Int?, Int?, Cause), List<Size>>()
   for index, change in found {
-    by_lines.get_or_insert((change.before?.line.number, change.after?.line.number), []).push(index)
+    reason = (change.before?.line.number, change.after?.line.number, change.cause)
+    by_reason.get_or_insert(reason, []).push(index)
   }
 
   print(1, @heading(crawler))
-  for _, indexes in by_lines {
+  for _, indexes in by_reason {
     @print_reason(crawler, found[indexes[0]], indexes.size)
     for index in indexes { print(4, found[index].page.listed) }
   }
