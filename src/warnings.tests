@@ -103,3 +103,7 @@ test "a site that's wholly closed to a search engine is reported" {
   expect hidden("User-agent: {name}\nDisallow: /\nAllow: /a") == []
   expect hidden("User-agent: GPTBot\nDisallow: /") == []
 }
+
+test "the line that hides a site is named, and not one that only closes the first page" {
+  expect hidden("User-agent: *\nDisallow: /$\nDisallow: /") == [(3, :hides_site("*"))]
+}
