@@ -4,7 +4,7 @@ import ./crawlers { Crawler }
 import ./lines { Field, Line }
 import ./pages { Page }
 import ./robots { Robots }
-import ./rules { deciding_rule, verdict }
+import ./rules { Rule, closes, deciding_rule, verdict }
 import ./typos { nearest_field }
 
 pub type Mistake =
@@ -138,17 +138,35 @@ pub fn find(file: [Line]) -> List<Warning> {
   (single_lines + group_warnings(file)).sorted_by(warning => warning.line.number)
 }
 
+spec fn pages_matched(rule: Rule, listed: [Page]) -> Int {
+  listed.count(page => rule.directive.pattern.describes(page.path))
+}
+
+// If every page is closed, returns the Disallow that does the most to close them.
+fn hiding_rule(followed: [Rule], listed: [Page]) -> Rule? {
+  claim (result is not none)
+    == (listed.size > 0 and every page in listed { closes(followed, page.path) })
+  claim if result is some(blamed) {
+    followed.has(blamed) and blamed.directive.verdict is :closed and every rule in followed {
+      if rule.directive.verdict is :closed {
+        pages_matched(rule, listed) <= pages_matched(blamed, listed)
+      }
+    }
+  }
+
+  first_page = try listed.first()
+  if listed.any(page => verdict(deciding_rule(followed, page.path)) is :open) { return none }
+  deciding_rule(followed, first_page.path)
+}
+
 const search_engine_keys: List<Text> = ["googlebot", "bingbot", "*"]
 
 // A leftover `Disallow: /` that's in both versions changes no verdict, so it needs a warning of its
 // own. Other crawlers are left out, since they're often shut out on purpose.
 pub fn find_hidden_site(file: Robots, listed: [Page]) -> List<Warning> {
-  first_page = listed.first() else return []
   crawlers.without_repeats(file.named_crawlers()).filter_map(crawler => {
     if not search_engine_keys.has(crawler.key) { return none }
-    followed = file.rules_for(crawler)
-    if listed.any(page => verdict(deciding_rule(followed, page.path)) is :open) { return none }
-    rule = deciding_rule(followed, first_page.path) else panic("only a rule closes a page")
+    rule = try hiding_rule(file.rules_for(crawler), listed)
     Warning { line: rule.line, mistake: :hides_site(crawler.name) }
   })
 }
