@@ -82,6 +82,8 @@ Taking the path from a listed URL, and resolving its `.` and `..`, are only test
 
 Printing is only tested. On generated files, one test compares every line that's printed about a change, including the responsible line, with a separate, slow model.
 
+**Hidden sites.** Proved: a crawler's rules count as hiding the site exactly when they close every listed page, and no Disallow among them matches more pages than the one that's named. Which crawlers are looked at is only tested.
+
 **Exit codes (6).** Proved, once the command line has been accepted:
 - Every named folder is searched, and every site that's found is tried, whatever became of the others. In a folder of sites, only plain files and hidden names are left out.
 - A site is only audited if its own three files were read, and no listed page is dropped but a repeat or /robots.txt.

@@ -142,7 +142,7 @@ spec fn pages_matched(rule: Rule, listed: [Page]) -> Int {
   listed.count(page => rule.directive.pattern.describes(page.path))
 }
 
-// If every page is closed, returns the Disallow that does the most to close them.
+// If every page is closed, returns the Disallow that matches the most, and the longest in a tie.
 fn hiding_rule(followed: [Rule], listed: [Page]) -> Rule? {
   claim (result is not none)
     == (listed.size > 0 and every page in listed { closes(followed, page.path) })
@@ -154,9 +154,12 @@ fn hiding_rule(followed: [Rule], listed: [Page]) -> Rule? {
     }
   }
 
-  first_page = try listed.first()
+  if listed.is_empty() { return none }
   if listed.any(page => verdict(deciding_rule(followed, page.path)) is :open) { return none }
-  deciding_rule(followed, first_page.path)
+  closing = followed.filter(rule => rule.directive.verdict is :closed)
+  closing.max_by(
+    rule => (listed.count(page => rule.matches(page.path)), rule.directive.pattern.length)
+  )
 }
 
 const search_engine_keys: List<Text> = ["googlebot", "bingbot", "*"]
