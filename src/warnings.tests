@@ -81,6 +81,12 @@ test "rules that lost their User-agent line join the group above" {
     == [(3, :joined_rules(1))]
 }
 
+test "commenting out a group's only rule, or a name of several words, joins groups" {
+  expect mistakes("User-agent: *\n# Disallow: /a\nUser-agent: GPTBot\nDisallow: /")
+    == [(3, :joined_crawlers(1))]
+  expect mistakes_in("# User-agent: Sogou web spider\nDisallow: /") == [:joined_rules(1)]
+}
+
 test "commenting out a whole group, or one name in a list, joins nothing" {
   expect mistakes_in("\n# User-agent: b\n# Disallow: /\n\nUser-agent: c\nDisallow: /") == []
   expect mistakes_in("User-agent: a\n# User-agent: b\nDisallow: /") == []
