@@ -87,6 +87,31 @@ test "commenting out a group's only rule, or a name of several words, joins grou
   expect mistakes_in("# User-agent: Sogou web spider\nDisallow: /") == [:joined_rules(1)]
 }
 
+type Slip = intact | commented_out | misspelled | no_colon
+
+fn Slip.spoil(self, line: Str) -> Text {
+  match self {
+    :intact => line
+    :commented_out => "# {line}"
+    :misspelled => line[1..]
+    :no_colon => line.replace(":", " ")
+  }
+}
+
+test "two groups are reported as joined exactly when one's crawler gets the other's rule" {
+  body = each(Slip.all).spoil(each("Disallow: /a", "Disallow:", "allow : /a", "Crawl-delay: 1"))
+  name = each("b", "*", "Sogou web spider")
+  agent = each("User-agent: ", "user-agent :") + name
+  between = each("", " ", "\n", "\n\n", "\n# the next one\n")
+  heading = if between.has('\n') { each(Slip.all).spoil(agent) } else { agent }
+  file = "User-agent: a\n{body}{between}{heading}\nDisallow: /theirs"
+
+  first = Crawler.parse("a") else panic("a is a name")
+  is_joined = Robots.parse(lines.split(file)).rules_for(first).any(rule => rule.matches("/theirs"))
+  expect mistakes(file).any(((_, mistake)) => mistake is :joined_crawlers(1) | :joined_rules(1))
+    == is_joined
+}
+
 test "commenting out a whole group, or one name in a list, joins nothing" {
   expect mistakes_in("\n# User-agent: b\n# Disallow: /\n\nUser-agent: c\nDisallow: /") == []
   expect mistakes_in("User-agent: a\n# User-agent: b\nDisallow: /") == []
