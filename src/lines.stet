@@ -48,3 +48,9 @@ pub fn Line.field(self) -> Field? {
 
 // What comes after the colon, which is nothing if there's no colon.
 pub fn Line.value(self) -> [u8] { (@content().cut(':').1 else []).trim() }
+
+// A field that's commented out, as it was before. Any other line is returned as it is.
+pub fn Line.uncommented(self) -> Line {
+  restored = Line { ..self, bytes: @bytes[@bytes.skip(0, ascii_set("# \t"))..] }
+  if restored.field() is none { self } else { restored }
+}

@@ -88,13 +88,22 @@ fn has_lost_agent(line: Line) -> Bool {
     return true
   }
 
+  unspaced = line.uncommented().content().filter(byte => not byte.is_space())
+  if unspaced.lower_ascii().contains("user-agent:") { return true }
+
   // A comment that only mentions the field goes on for more than a name.
   lower = line.bytes.lower_ascii()
   lower.cut_bytes("user-agent:").1 is some(rest) and rest.cut('#').0.words().count() == 1
 }
 
-// What has come since the last User-agent line. A gap is a blank line or any field but a rule. It
-// looks like the end of a group, and isn't one.
+// True for a line that can stand in a list of crawlers without seeming to end it.
+fn continues_list(line: Line) -> Bool {
+  restored = line.uncommented()
+  restored.field() == :user_agent or restored.bytes.starts_with("#")
+}
+
+// What has come since the last User-agent line. A gap is a blank line, a rule that's commented out,
+// or any other field. It looks like the end of a group, and isn't one.
 type SinceAgent = only_comments | gap | rule
 
 fn group_warnings(file: [Line]) -> List<Warning> {
@@ -122,7 +131,7 @@ fn group_warnings(file: [Line]) -> List<Warning> {
 
         since = :rule
       }
-      else => if since is :only_comments and not line.bytes.starts_with("#") { since = :gap }
+      else => if since is :only_comments and not continues_list(line) { since = :gap }
     }
 
     // Commenting out one name in a list of them moves no rules.
