@@ -112,6 +112,11 @@ test "two groups are reported as joined exactly when one's crawler gets the othe
     == is_joined
 }
 
+test "two groups for the same crawler aren't reported as joined" {
+  expect mistakes("User-agent: *\nCrawl-delay: 10\n\nUser-agent: *\nDisallow: /a") == []
+  expect mistakes_in("# User-agent: *\nDisallow: /a") == []
+}
+
 test "commenting out a whole group, or one name in a list, joins nothing" {
   expect mistakes_in("\n# User-agent: b\n# Disallow: /\n\nUser-agent: c\nDisallow: /") == []
   expect mistakes_in("User-agent: a\n# User-agent: b\nDisallow: /") == []
