@@ -117,6 +117,22 @@ test "two groups for the same crawler aren't reported as joined" {
   expect mistakes_in("# User-agent: *\nDisallow: /a") == []
 }
 
+const name_lists: List<List<Text>> = [["a"], ["b"], ["*"], ["a", "b"], ["b", "a"], ["*", "a"]]
+
+test "a gap is reported exactly when a crawler above it isn't named below it" {
+  above = each(name_lists)
+  below = each(name_lists)
+  file = above.map(name => "User-agent: {name}\n").join("")
+    + each("\n", "Crawl-delay: 1\n", "# Disallow: /a\n")
+    + below.map(name => "User-agent: {name.upper_ascii()}\n# a note\n").join("")
+  expect mistakes("{file}Disallow: /")
+    == if above.all(name => below.has(name)) {
+      []
+    } else {
+      [(above.size + 2, :joined_crawlers(above.size))]
+    }
+}
+
 test "commenting out a whole group, or one name in a list, joins nothing" {
   expect mistakes_in("\n# User-agent: b\n# Disallow: /\n\nUser-agent: c\nDisallow: /") == []
   expect mistakes_in("User-agent: a\n# User-agent: b\nDisallow: /") == []
