@@ -102,6 +102,12 @@ fn continues_list(line: Line) -> Bool {
   restored.field() == :user_agent or restored.bytes.starts_with("#")
 }
 
+// The keys of the crawlers in the list that these lines start with.
+fn listed_keys(rest: [Line]) -> Set<Text> {
+  end = rest.find_where(line => not continues_list(line)) else rest.size
+  Set.of(Robots.parse(rest[..end]).named_crawlers().map(crawler => crawler.key))
+}
+
 // What has come since the last User-agent line. A gap is a blank line, a rule that's commented out,
 // or any other field. It looks like the end of a group, and isn't one.
 type SinceAgent = only_comments | gap | rule
@@ -109,11 +115,19 @@ type SinceAgent = only_comments | gap | rule
 fn group_warnings(file: [Line]) -> List<Warning> {
   var found = List<Warning>(), since = SinceAgent.rule
   var agent_line_number: Int? = none, lost_agent: Line? = none
-  for line in file {
+
+  // Joining does no harm if these crawlers are all named again, since their groups are combined.
+  var keys_above = Set<Text>()
+  for index, line in file {
     match line.field() {
       some(:user_agent) => {
-        if since is :gap and agent_line_number is some(above) {
-          found.push(Warning { line, mistake: :joined_crawlers(above) })
+        if since is not :only_comments {
+          keys = listed_keys(file[index..])
+          if since is :gap and agent_line_number is some(above) and not keys.has_all(keys_above) {
+            found.push(Warning { line, mistake: :joined_crawlers(above) })
+          }
+
+          keys_above = keys
         }
 
         agent_line_number = line.number
@@ -135,7 +149,11 @@ fn group_warnings(file: [Line]) -> List<Warning> {
     }
 
     // Commenting out one name in a list of them moves no rules.
-    if since is not :only_comments and has_lost_agent(line) { lost_agent = line }
+    if since is not :only_comments
+        and has_lost_agent(line)
+        and not listed_keys([line.uncommented()]).has_all(keys_above) {
+      lost_agent = line
+    }
   }
 
   found
