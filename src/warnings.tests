@@ -39,6 +39,12 @@ test "a value that can't mean what it says is reported" {
   expect mistakes_in("Disallow: /a Sitemap: /map.xml") == [:two_fields]
 }
 
+test "a name that comes after a slash isn't taken for a version" {
+  expect mistakes_in("User-agent: Googlebot/2.1, Bingbot") == [:name_cut_short("Googlebot")]
+  expect mistakes_in("User-agent: Mozilla/5.0 (compatible; Googlebot/2.1)")
+    == [:name_cut_short("Mozilla")]
+}
+
 test "warnings of either kind come in the order of their lines" {
   expect mistakes("Disallow: /\nDisalow: /")
     == [(1, :rule_without_group), (2, :misspelled(:disallow))]
