@@ -45,6 +45,15 @@ test "a name that comes after a slash isn't taken for a version" {
     == [:name_cut_short("Mozilla")]
 }
 
+test "a User-agent line gets a warning exactly when it has a second name" {
+  first = "User-agent: Googlebot" + each("", "*", "/", "/2", "/2.1", "/v1.4.8", "/2.*")
+  expect mistakes_in(first) == []
+
+  second =
+    each(" ", "\t", ",", ", ", "/", ";", "|", " (") + each("Bingbot", "Bingbot/2.0", "360Spider")
+  expect mistakes_in(first + second) == [:name_cut_short("Googlebot")]
+}
+
 test "warnings of either kind come in the order of their lines" {
   expect mistakes("Disallow: /\nDisalow: /")
     == [(1, :rule_without_group), (2, :misspelled(:disallow))]
