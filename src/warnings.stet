@@ -61,7 +61,9 @@ fn name_mistake(value: [u8]) -> Mistake? {
   crawler = Crawler.parse(value) else return :no_name
 
   // A version or a trailing * is common, and harmless.
-  if value.cut('/').0.trim_chars("*") == crawler.name.trim_chars("*") { return none }
+  (name, suffix) = value.cut('/')
+  is_harmless = (suffix else []).all(byte => byte is '0'..='9' | '.' | 'v' | '*')
+  if is_harmless and name.trim_chars("*") == crawler.name.trim_chars("*") { return none }
   :name_cut_short(crawler.name)
 }
 
