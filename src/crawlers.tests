@@ -13,3 +13,5 @@ test "* is general only as a word of its own" {
   expect Crawler.parse(each("*", "* others")) == general
   expect Crawler.parse(each("*bot", "", "/")) is none
 }
+
+test "a name can't start with a dot" { expect Crawler.parse(each(".Googlebot", ".", ".*")) is none }
