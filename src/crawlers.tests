@@ -15,3 +15,9 @@ test "* is general only as a word of its own" {
 }
 
 test "a name can't start with a dot" { expect Crawler.parse(each(".Googlebot", ".", ".*")) is none }
+
+test "a name is always the start of its value" {
+  scraps = ["", "a", "1", ".", "-", "*", "/", "é"]
+  value = each(scraps) + each(scraps) + each(scraps)
+  if Crawler.parse(value) is some(crawler) { expect value.starts_with(crawler.name) }
+}
