@@ -13,7 +13,7 @@ const name_bytes = ascii_set_where(c => c is 'a'..='z' | 'A'..='Z' | '0'..='9' |
 pub fn Crawler.parse(text: [u8]) -> Crawler? {
   if text.words().first() == "*" { return general }
   name = text[..text.skip(0, name_bytes)].trim_chars(".").utf8_lossy()
-  if name.is_empty() { return none }
+  if name.is_empty() or text.starts_with(".") { return none }
   Crawler { key: name.lower_ascii(), name }
 }
 
