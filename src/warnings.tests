@@ -54,6 +54,11 @@ test "a User-agent line gets a warning exactly when it has a second name" {
   expect mistakes_in(first + second) == [:name_cut_short("Googlebot")]
 }
 
+test "a Crawl-delay that's run into a rule is reported, and a word that ends in allow isn't" {
+  expect mistakes_in("Disallow: /admin Crawl-delay: 10") == [:two_fields]
+  expect mistakes_in("Disallow: /tags/shallow:water") == []
+}
+
 test "warnings of either kind come in the order of their lines" {
   expect mistakes("Disallow: /\nDisalow: /")
     == [(1, :rule_without_group), (2, :misspelled(:disallow))]
