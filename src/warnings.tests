@@ -59,6 +59,22 @@ test "a Crawl-delay that's run into a rule is reported, and a word that ends in 
   expect mistakes_in("Disallow: /tags/shallow:water") == []
 }
 
+test "any field that follows another on its line is reported" {
+  first = each(Field.all).title + ": /a"
+  second = each(Field.all)
+
+  // Without a blank, Host can't be told from the end of localhost.
+  between = if second is :host { each(" ", "\t") } else { each("", " ", "\t") }
+  expect mistakes_in(first + between + second.title + each(":", ": ", " : ") + "/b")
+    == [:two_fields]
+}
+
+test "a colon in a path or a URL isn't taken for a second field" {
+  word = each("shallow", "Sitemap", "localhost", "Special:Host")
+  expect mistakes_in(each("Disallow: /wiki/{word}:Index", "Sitemap: http://{word}:8080/map.xml"))
+    == []
+}
+
 test "warnings of either kind come in the order of their lines" {
   expect mistakes("Disallow: /\nDisalow: /")
     == [(1, :rule_without_group), (2, :misspelled(:disallow))]
