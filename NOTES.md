@@ -25,6 +25,7 @@ Where SPEC.md is silent, the program follows RFC 9309. These are the choices tha
 - Only an Allow or a Disallow, even an empty one, ends a group's list of crawlers. A blank line, Crawl-delay or Sitemap doesn't.
 - Groups are reported as joined if a blank line or another field (even one that's commented out), but no working rule, lies between two User-agent lines, or if rules follow a User-agent line that's misspelled, commented out or run into another line. They aren't if the later list, or the commented-out line, names every crawler of the earlier one.
 - There are also warnings for an unknown field, a missing colon, two fields on one line, a rule before any group, a path that can't match, and a name that's missing or only partly read. A version such as `/2.1` or `/v1.4`, or a final `*`, needs none.
+- With no blank before it, `Host:` isn't taken for a second field. Nor is `Allow:` or `Sitemap:`, unless a blank, `/`, `*`, `http` or nothing follows it.
 - The warning that every listed page is closed is only for the proposed file, and only for `*`, Googlebot and Bingbot. It names the Disallow that matches the most pages, and the longest in a tie.
 - Warnings are shown for both files, whatever `--crawler` says. Those in old.txt don't affect the exit code.
 - The rule that now decides a page is blamed if adding it alone would change the verdict, or if the edit's removals alone wouldn't. Otherwise the rule that used to decide is.

@@ -67,14 +67,35 @@ fn name_mistake(value: [u8]) -> Mistake? {
   :name_cut_short(crawler.name)
 }
 
+// A few titles also come before a colon in sound values, as in /shallow:water and //localhost:8080.
+fn could_be_in_url(field: Field, after_colon: [u8]) -> Bool {
+  match field {
+    :host => true
+    :allow | :sitemap => after_colon.size > 0
+      and not [" ", "\t", "/", "*", "http"].any(start => after_colon.starts_with(start))
+    else => false
+  }
+}
+
+fn has_second_field(value: [u8]) -> Bool {
+  lower = value.lower_ascii()
+  for at, byte in lower {
+    if byte != ':' { continue }
+    for field in Field.all {
+      earlier = lower[..at].trim_end().strip_suffix(field.title.lower_ascii()) else continue
+      starts_word = earlier.last()?.is_space() else true
+      if starts_word or not could_be_in_url(field, lower[at + 1..]) { return true }
+    }
+  }
+
+  false
+}
+
 fn line_mistake(line: Line) -> Mistake? {
   if line.content().is_empty() { return none }
   field = line.field() else return ignored_line_mistake(line)
   value = line.value()
-  lower_value = value.lower_ascii()
-  if ["user-agent:", "allow:", "sitemap:"].any(start => lower_value.contains(start)) {
-    return :two_fields
-  }
+  if has_second_field(value) { return :two_fields }
 
   match field {
     :user_agent => name_mistake(value)
