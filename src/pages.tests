@@ -14,6 +14,8 @@ test "the blanks before a comment aren't part of the page" {
   expect path_of(each("/a # the shop", "https://x.example/a  #shop")) == "/a"
 }
 
+test "a tab may come before a comment" { expect path_of("/a\t# the shop") == "/a" }
+
 test "dot segments are resolved in the path alone" {
   expect path_of("/a/../b/./c?d=/../e") == "/b/c?d=/../e"
 }
