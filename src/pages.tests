@@ -16,6 +16,11 @@ test "the blanks before a comment aren't part of the page" {
 
 test "a tab may come before a comment" { expect path_of("/a\t# the shop") == "/a" }
 
+test "no comment changes how a line is read" (comment: Text) {
+  line = each("/a", "https://x.example", "/a?b", "about", "/a\t200")
+  expect path_of(line + each("", " ", "\t") + "#{comment}") == path_of(line)
+}
+
 test "dot segments are resolved in the path alone" {
   expect path_of("/a/../b/./c?d=/../e") == "/b/c?d=/../e"
 }
