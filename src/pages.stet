@@ -31,8 +31,8 @@ fn after_host(address: Str) -> Str? {
 
 // Works out what a crawler would ask the server for.
 pub fn Page.parse(listed: Str) -> Page? {
-  if listed.bytes.any(byte => byte < ' ') { return none }
   address = listed.cut('#').0.trim_end()
+  if address.bytes.any(byte => byte < ' ') { return none }
   (path, query) =
     (if address.starts_with("/") { address } else { try after_host(address) }).cut('?')
 
