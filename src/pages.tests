@@ -36,6 +36,12 @@ test "a line that isn't a page is refused" {
   expect parse_list(['/', 0xe9]) fails :not_a_page(1)
 }
 
+test "an export's other columns aren't taken for the home page's path" {
+  expect parse_list(
+    "https://x.example" + each(",200,text/html", " 200 text/html")
+  ) fails :not_a_page(1)
+}
+
 test "an empty list is refused, since it would hide every change" {
   expect parse_list(each("", "# to do\n")) fails :no_pages
 }
