@@ -42,6 +42,16 @@ test "an export's other columns aren't taken for the home page's path" {
   ) fails :not_a_page(1)
 }
 
+test "only what a host and port can hold is skipped as the host" {
+  byte = u8(each(0..128))
+  is_in_host = byte.is_letter() or byte.is_digit() or "-._%:[]@".has(byte)
+  expect (path_of("https://x.example{Char(byte)}1/page") == "/page") == is_in_host
+}
+
+test "a host may have a password, or be an address" {
+  expect path_of("http://" + each("me:pa$$!@x.example", "[::1]:80", "192.0.2.1") + "/a") == "/a"
+}
+
 test "an empty list is refused, since it would hide every change" {
   expect parse_list(each("", "# to do\n")) fails :no_pages
 }
