@@ -20,12 +20,21 @@ pub Problem is Shown {
   }
 }
 
+// A host may come with a user's name and password, and a port.
+fn is_host(text: Str) -> Bool {
+  host = text.cut_last('@').1 else text
+  host.size > 0
+    and host.bytes.all(
+      byte => byte >= 128 or byte.is_letter() or byte.is_digit() or "-._%:[]".bytes.has(byte)
+    )
+}
+
 // What follows a URL's host. `url.parse` would refuse the spaces, accents and stray % of real
 // lists.
 fn after_host(address: Str) -> Str? {
   (scheme, some(rest)) = address.cut_text("://") else return none
   host_size = rest.find_in(ascii_set("/?")) else rest.size
-  if host_size == 0 or scheme.lower_ascii() is not "http" | "https" { return none }
+  if not is_host(rest[..host_size]) or scheme.lower_ascii() is not "http" | "https" { return none }
   rest[host_size..]
 }
 
