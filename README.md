@@ -55,6 +55,8 @@ Without `--crawler`, it compares every crawler that either file names, and `*` f
 | 1 | There's a change or such a warning to review |
 | 2 | The audit is incomplete: a site couldn't be read, the report couldn't be written, or the command line is wrong |
 
+If a pipe's reader stops early, as `| head` does, the audit ends quietly with 141.
+
 It only reads the folders that you name, and fetches nothing. It reads robots.txt as RFC 9309 describes, and some real crawlers are more forgiving: NOTES.md has the details. Eighty sites, each with 10,000 pages, 1,000 rules and a small edit, take about a second.
 
 ## What's proved, and what's tested
@@ -87,7 +89,7 @@ Printing is only tested. On generated files, one test compares every line that's
 **Exit codes (6).** Proved, once the command line has been accepted:
 - Every named folder is searched, and every site that's found is tried, whatever became of the others. In a folder of sites, only plain files and hidden names are left out.
 - A site is only audited if its own three files were read, and no listed page is dropped but a repeat or /robots.txt.
-- The code is 2 exactly when a folder or a site was found unreadable, or the report couldn't be written.
+- The code is 2 exactly when a folder or a site was found unreadable, or the report couldn't be written. A closed pipe ends the run before that's decided.
 - Otherwise it's 0 exactly when no proposed file has a warning, and no listed page changes its verdict for any crawler at all, or with `--crawler`, for any that was chosen.
 
 Which lines get a warning, that sound files are accepted, and that UTF-16 is refused are only tested.

@@ -37,3 +37,8 @@ if [ -c /dev/full ]; then
   "$PROGRAM" sites/a > /dev/full 2> err || code=$?
   test "$code" = 2
 fi
+
+# Nor does one whose reader left early. This report is too long to fit in a pipe.
+seq 100000 | sed 's|^|/shop/|' > sites/a/pages.txt
+{ "$PROGRAM" sites/a || echo $? > code; } | head -n 1 > out
+test "$(cat code)" = 141
