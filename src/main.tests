@@ -231,6 +231,56 @@ test "a garbled robots.txt is still audited" (old_picks: List<u8>, proposed_pick
   })
 }
 
+const shop_robots = """
+  \u{feff}# we use a hosted shop
+  User-agent: *
+  Crawl-delay: 10
+
+  User-agent: *
+  Disallow: /wp-admin/
+  Allow: /wp-admin/admin-ajax.php
+  Disallow: /collections/*%2b*
+  Disallow: /*?*sort_by=
+  Disallow: /wiki/Special:Search
+
+  User-agent: MJ12bot/v1.4.8
+  # User-agent: AhrefsBot
+  User-agent: archive.org_bot
+  Disallow: /*.pdf$  # too big
+
+  Host: shop.example
+  Sitemap: https://shop.example:8443/sitemap.xml
+  """
+
+const shop_pages = """
+  # exported on Monday
+  https://shop.example
+  https://shop.example:8443/wp-admin/admin-ajax.php
+  https://shop.example/collections/red%2Bwool\t# a filter
+  /collections/./all?page=2&sort_by=price#top
+  /café/menu.pdf
+  """
+
+// `stet test --thorough` also damages these files, and checks that nothing panics.
+test "a real shop's files are audited with no false warning" with scenarios {
+  with_site(shop_robots, shop_robots.replace("/*%2b*", "/*+*"), shop_pages, () => {
+    expect run_command("sites") == CommandResult {
+      exit_code: 1,
+      stdout: """
+        sites/a (5 pages)
+          * (every crawler that neither file names)
+            OPENS 1 page because old.txt:8 no longer applies
+              was: old.txt:8  Disallow: /collections/*%2b*  (under User-agent: *, line 2)
+              now: no rule matches
+                https://shop.example/collections/red%2Bwool # a filter
+
+        1 site audited: 1 verdict changed (0 closed, 1 opened), 0 warnings in proposed files.
+
+        """,
+    }
+  })
+}
+
 test "a file can't send control codes to the terminal" with scenarios {
   with_site("", "User-agent: *\nDisallow:\t/\u{1b}c", "/%1Bc", () => {
     expect run_command("sites").stdout.contains("Disallow: /\u{fffd}c")
