@@ -4,9 +4,13 @@
 Where SPEC.md is silent, the program follows RFC 9309. These are the choices that the owner may want to change.
 
 - **Should a misspelled field be obeyed?** Google obeys a few, such as `Disalow`, and other crawlers don't. Here the line is reported, and has no effect on a verdict.
-- **Should `Googlebot-Image` fall back on the `Googlebot` group?** Some vendors' crawlers do. Here each name stands alone, and a crawler that isn't named follows the general group (`*`).
-- **Should a `%` that begins no escape equal `%25`?** Rule 4 could be read that way. Here it stays as written, so `/100%-wool` isn't `/100%25-wool`, and `Disallow: /*%` closes every page whose normalized path has an escape.
-- **Should a site's folder be searched for more sites?** Here it isn't, so that it can hold backups. If a folder of sites has all three of a site's files too, it's audited as one site.
+- **Should `Googlebot-Image` fall back on the `Googlebot` group?** Some vendors' crawlers do. Here each name stands alone, and a crawler that isn't named follows the general group (`*`). So `--crawler Googlebot-Image` shows no change when just the Googlebot group closes a page.
+- **Should a `%` that begins no escape equal `%25`?** Rule 4 could be read that way. Here it stays as written, so `/100%-wool` isn't `/100%25-wool`, and `Disallow: /*%` closes every page whose normalized path has an escape. A page that's listed one way and closed the other way goes unreported. Making them equal would mend that, but `/*%` would then match only `%25`.
+- **Should a site's folder be searched for more sites?** Here it isn't, so that it can hold backups. If a folder of sites has all three of a site's files too, it's audited as one site, and can exit with 0 though a site inside it is being closed. Searching it would audit the backups too.
+- **Should a `*` be able to end inside an escape?** Here it can, since RFC 9309 compares the escaped bytes, so `Disallow: /*20` closes `/my page`. Matching whole characters would leave that open.
+- **Should a file over 500 KiB get a warning?** Google ignores the rest. Here it's read whole, so a late Allow can hide a change that Google would see.
+- **Should a page list with several hosts be refused?** Each host has its own robots.txt. Here all are judged by the site's, and a path that's on two hosts is shown once.
+- **Should a blank inside a path get a warning?** Here it's part of the path, and so is a no-break space at its end. So `Disallow: /a /b` closes neither page, and a listed `/a 200`, or two URLs on a line, is one odd page. A warning would also flag real names such as `/my page`.
 
 ## Rules that must always hold
 1. The longest matching rule wins, and allow wins a tie, whatever order the lines are in.
@@ -19,7 +23,6 @@ Where SPEC.md is silent, the program follows RFC 9309. These are the choices tha
 ## Other rules
 - A rule's length is its bytes once escapes are normalized, so `%61` counts as 1 and `é` as 6. Each `*` and `$` counts as 1.
 - A reserved character differs from its escape, so `/a%2Fb` isn't `/a/b`. In a rule, `%2A` and `%24` match an ordinary `*` and `$`.
-- A `*` stands for bytes of the normalized path, so it may end inside an escape: `/*A9` matches `/é`, which is `/%C3%A9`.
 - Paths are case-sensitive. Fields and crawlers' names aren't.
 - A name is the letters, digits, `-`, `_` and inner dots that a User-agent value starts with, so `Googlebot/2.1` is Googlebot.
 - Only an Allow or a Disallow, even an empty one, ends a group's list of crawlers. A blank line, Crawl-delay or Sitemap doesn't.
@@ -34,5 +37,4 @@ Where SPEC.md is silent, the program follows RFC 9309. These are the choices tha
 - A page that's listed twice is judged once, and /robots.txt is left out, since no rule applies to it.
 - A site can't be read if a file is missing or has a zero byte (as UTF-16 does), or if its page list is empty or has a line that isn't a page, such as a URL with a blank, comma or backslash in its host.
 - A named folder with all three files is one site, and the folders in it are skipped. With only some of them, it's reported as unreadable, and the folders in it are audited as sites.
-- In a folder of sites, plain files and hidden names are skipped. A link that leads out of the folder is reported as unreadable, so name it on the command line.
-- A file is read whole, though Google stops after 500 KiB.
+- In a folder of sites, plain files and hidden names are skipped. A link that leads out of the folder is reported as unreadable, so name it on the command line. A site's file can't be a link that leads out of the site's own folder.
