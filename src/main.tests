@@ -155,6 +155,76 @@ test "a stray file in a folder of sites doesn't stop them from being audited" wi
   })
 }
 
+fn write_site(folder: Str, proposed_text: Str = "", page_list: Str = "/\n") {
+  scenarios.write_file("{folder}/old.txt", "")
+  scenarios.write_file("{folder}/proposed.txt", proposed_text)
+  scenarios.write_file("{folder}/pages.txt", page_list)
+}
+
+fn write_shop(folder: Str) {
+  write_site(folder, "User-agent: *\nDisallow: /cart\n", "/\n/cart\n")
+}
+
+const shop_changes = """
+  (2 pages)
+    * (every crawler that neither file names)
+      CLOSES 1 page because proposed.txt:2 now applies
+        was: no rule matches
+        now: proposed.txt:2  Disallow: /cart  (under User-agent: *, line 1)
+          /cart
+  """
+
+test "a site inside a site is reported straight after it, and a backup isn't" with scenarios {
+  scenarios.run(main, autostart: false, () => {
+    write_site("clients/acme")
+    write_shop("clients/acme/shop")
+    write_shop("clients/acme/.backup")
+    scenarios.write_file("clients/acme/notes/todo.md", "renew the domain\n")
+    write_site("clients/acme-tools")
+    expect run_command("clients") == CommandResult {
+      exit_code: 1,
+      stdout: """
+        clients/acme (1 page)
+          no verdict changes
+
+        clients/acme/shop {shop_changes}
+
+        clients/acme-tools (1 page)
+          no verdict changes
+
+        3 sites audited: 1 verdict changed (1 closed, 0 opened), 0 warnings in proposed files.
+
+        """,
+    }
+
+    expect run_command("clients/acme").stdout.contains("clients/acme/shop {shop_changes}")
+  })
+}
+
+test "neither three stray files nor an unreadable site hides the sites below" with scenarios {
+  scenarios.run(main, autostart: false, () => {
+    for folder in ["clients", "clients/bakery", "clients/florist"] { write_site(folder) }
+    scenarios.remove_file("clients/bakery/proposed.txt")
+    write_shop("clients/bakery/shop")
+    expect run_command("clients") == CommandResult {
+      exit_code: 2,
+      stderr: "robots-audit: clients/bakery/proposed.txt: no such file or folder\n",
+      stdout: """
+        clients (1 page)
+          no verdict changes
+
+        clients/bakery/shop {shop_changes}
+
+        clients/florist (1 page)
+          no verdict changes
+
+        3 sites audited: 1 verdict changed (1 closed, 0 opened), 0 warnings in proposed files. 1 couldn't be read.
+
+        """,
+    }
+  })
+}
+
 // How a site differs from one with no edit, and the exit code that it calls for.
 table Condition | file: Str      | text: Str     | exit_code: Int {
   unchanged     | "notes.txt"    | ""            | 0
