@@ -43,3 +43,69 @@ test "a bad page is named by its file and line" {
     message: "all/a/pages.txt: line 2: expected one /path or http(s) URL, in UTF-8",
   }
 }
+
+// What a generated folder holds, apart from other folders.
+type Holding = nothing | only(SiteFile) | all_but(SiteFile) | whole_site
+
+fn Holding.has(self, file: SiteFile) -> Bool {
+  match self {
+    :nothing => false
+    :only(kept) => file == kept
+    :all_but(missing) => file != missing
+    :whole_site => true
+  }
+}
+
+// In the order of the report. Sorting whole paths would put top/a-z before top/a/a.
+const tree_paths: List<Text> = [
+  "top", "top/.old", "top/.old/a", "top/a", "top/a/.old", "top/a/a", "top/a/a/a", "top/a/a/a/a",
+  "top/a/b", "top/a-z", "top/a-z/a", "top/b",
+]
+
+data Tree { holdings: [Holding; 12] }
+
+fn Tree.at(self, path: Str) -> Holding {
+  @holdings[tree_paths.find(path) else panic("the path is in the tree")]
+}
+
+fn write_folder(path: Str, holding: Holding) {
+  folder = system.any_path(path)
+  io.make_folders(folder, durable: false)
+  for file in SiteFile.all {
+    if holding.has(file) { io.save("{folder}/{file.file_name}", "/", durable: false) }
+  }
+}
+
+fn Tree.write(self) {
+  for path in tree_paths { write_folder(path, @at(path)) }
+}
+
+// Each folder that's reported for top, and whether it can be audited.
+fn reported() -> List<(Text, Bool)> {
+  find(Folder { name: "top", path: "top" }).map(folder => {
+    _ = folder.read_site() catch _ { return (folder.name, false) }
+    (folder.name, true)
+  })
+}
+
+fn Tree.should_report(self, path: Str) -> Bool {
+  if path.contains("/.") { return false }
+  if @at(path) is :nothing { return path.count("/") == 1 and @at("top") is :nothing }
+  tree_paths[1..].all(above => not path.starts_with("{above}/") or @at(above) is not :nothing)
+}
+
+test "a site is reported, in order, unless the way to it is hidden or has no site" (tree: Tree) {
+  tree.write()
+  expect reported() == tree_paths
+    .filter(path => tree.should_report(path))
+    .map(path => (path, tree.at(path) is :whole_site))
+}
+
+test "putting a site's files into a folder hides no site" (tree: Tree, picks: [u8; 3]) {
+  tree.write()
+  for path in picks.map(pick => tree_paths[pick % tree_paths.size]) + ["top"] {
+    audited = reported().filter(((_, is_audited)) => is_audited)
+    write_folder(path, :whole_site)
+    expect Set.of(reported()).has_all(Set.of(audited))
+  }
+}
