@@ -6,7 +6,6 @@ Where SPEC.md is silent, the program follows RFC 9309. These are the choices tha
 - **Should a misspelled field be obeyed?** Google obeys a few, such as `Disalow`, and other crawlers don't. Here the line is reported, and has no effect on a verdict.
 - **Should `Googlebot-Image` fall back on the `Googlebot` group?** Some vendors' crawlers do. Here each name stands alone, and a crawler that isn't named follows the general group (`*`). So `--crawler Googlebot-Image` shows no change when just the Googlebot group closes a page.
 - **Should a `%` that begins no escape equal `%25`?** Rule 4 could be read that way. Here it stays as written, so `/100%-wool` isn't `/100%25-wool`, and `Disallow: /*%` closes every page whose normalized path has an escape. A page that's listed one way and closed the other way goes unreported. Making them equal would mend that, but `/*%` would then match only `%25`.
-- **Should a site's folder be searched for more sites?** Here it isn't, so that it can hold backups. If a folder of sites has all three of a site's files too, it's audited as one site, and can exit with 0 though a site inside it is being closed. Searching it would audit the backups too.
 - **Should a `*` be able to end inside an escape?** Here it can, since RFC 9309 compares the escaped bytes, so `Disallow: /*20` closes `/my page`. Matching whole characters would leave that open.
 - **Should a file over 500 KiB get a warning?** Google ignores the rest. Here it's read whole, so a late Allow can hide a change that Google would see.
 - **Should a page list with several hosts be refused?** Each host has its own robots.txt. Here all are judged by the site's, and a path that's on two hosts is shown once.
@@ -19,6 +18,8 @@ Where SPEC.md is silent, the program follows RFC 9309. These are the choices tha
 4. A rule matches just the pages that its `*` and `$` describe, whether a character is written plainly or escaped.
 5. Every changed verdict is reported, and no other, with a line that the edit really added or took away for that crawler, and that makes a difference to the page.
 6. A site that couldn't be read is never passed off as unchanged, and doesn't stop the others from being audited.
+7. Putting a site's three files into a folder never hides a site that was audited before.
+8. No link makes the search for sites endless.
 
 ## Other rules
 - A rule's length is its bytes once escapes are normalized, so `%61` counts as 1 and `é` as 6. Each `*` and `$` counts as 1.
@@ -36,5 +37,6 @@ Where SPEC.md is silent, the program follows RFC 9309. These are the choices tha
 - A page is judged by its path and query, with `.` and `..` resolved. Its scheme and host are ignored, and so is a fragment or comment, with the blanks before its `#`.
 - A page that's listed twice is judged once, and /robots.txt is left out, since no rule applies to it.
 - A site can't be read if a file is missing or has a zero byte (as UTF-16 does), or if its page list is empty or has a line that isn't a page, such as a URL with a blank, comma or backslash in its host.
-- A named folder with all three files is one site, and the folders in it are skipped. With only some of them, it's reported as unreadable, and the folders in it are audited as sites.
-- In a folder of sites, plain files and hidden names are skipped. A link that leads out of the folder is reported as unreadable, so name it on the command line. A site's file can't be a link that leads out of the site's own folder.
+- A named folder with none of the three files is a folder of sites, where only plain files and hidden names are skipped. A folder in it that has none of the three is reported as unreadable, and isn't searched, since that would break rule 7.
+- A link can't be followed out of the folder that it's in, so it's reported as unreadable unless it's named on the command line. That goes for a site's three files too.
+- A link to a site is audited under the link's path as well, but a site's link to itself is skipped. If several paths lead to one link, the sites behind it are reported under the first.

@@ -11,6 +11,8 @@ Give each site a folder with three files:
 | proposed.txt | the one that would replace it, or a copy of old.txt if there's no edit |
 | pages.txt | a `/path` or an http(s) URL on each line. Blank lines and `#` comments are skipped |
 
+A folder directly inside a site is a site too if it has any of these files, and so on down, even if the outer site can't be read. It's reported straight after the outer one. A site's other folders are skipped, and so are hidden ones, so backups can go in `.backup`. A site with a file missing, a folder that can't be listed and a link that can't be followed are reported as unreadable.
+
 Build the program with `stet build`, which writes tmp/main. Then name sites, or folders of sites:
 
     tmp/main examples
@@ -86,12 +88,13 @@ Printing is only tested. On generated files, one test compares every line that's
 
 **Hidden sites.** Proved: a crawler's rules count as hiding the site exactly when they close every listed page, and no Disallow among them matches more pages than the one that's named. Which crawlers are looked at is only tested.
 
-**Exit codes (6).** Proved, once the command line has been accepted:
+**Finding sites, and exit codes (6 to 8).** Proved, once the command line has been accepted:
 - Every named folder is searched, and every site that's found is tried, whatever became of the others. In a folder of sites, only plain files and hidden names are left out.
+- Inside a site, at any depth, each folder that has one of the three files is found, unless it's hidden or is the site itself. One that can't be listed counts as unreadable.
 - A site is only audited if its own three files were read, and no listed page is dropped but a repeat or /robots.txt.
 - The code is 2 exactly when a folder or a site was found unreadable, or the report couldn't be written. A closed pipe ends the run before that's decided.
 - Otherwise it's 0 exactly when no proposed file has a warning, and no listed page changes its verdict for any crawler at all, or with `--crawler`, for any that was chosen.
 
-Which lines get a warning, that sound files are accepted, and that UTF-16 is refused are only tested.
+The order of the sites, the search behind a link, and rules 7 and 8 are only tested. Which lines get a warning, that sound files are accepted, and that UTF-16 is refused are only tested too.
 
 **Checked at run time.** Some indexes and sums are checked as the program runs, and so is finding the User-agent line to print beside a rule. If a check failed, the audit would stop with code 101. That none does is only tested, on garbled files among others.

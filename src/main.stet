@@ -7,6 +7,7 @@ import ./sites { Folder, Unreadable }
 
 // Shows which pages a robots.txt edit would open or close to each crawler.
 // Each FOLDER is a site, with old.txt, proposed.txt and pages.txt, or a folder of such sites.
+// A site may have more sites inside it.
 // Exits with 0 if there's nothing to review, 1 if there is, and 2 if the audit is incomplete.
 data Options {
   folders: Folders,

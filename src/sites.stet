@@ -1,5 +1,6 @@
 // Finds the sites' folders and reads their files.
 
+import file_details
 import io
 import ./lines { Line }
 import ./pages { Page }
@@ -12,58 +13,160 @@ pub table SiteFile | file_name: Str {
 
 pub data Site { old_lines: List<Line>, proposed_lines: List<Line>, pages: List<Page> }
 
-// `name` is the path as the report shows it.
-pub data Folder { name: Text, path: Path }
-
-fn Folder.child_path(self, name: Str) -> Path { "{@path}/{name}" }
-
 pub data Unreadable { message: Text }
 
-// True if this entry of the folder is among those found, is hidden, or was seen to be a plain file.
-spec fn accounts_for(found: [Folder], top: Folder, name: Str) -> Bool {
-  name.starts_with(".")
-    or (any folder in found { folder.path == top.child_path(name) })
-    or any io.stat(path) returned stat { path == top.child_path(name) and stat?.kind == :file }
+pub data Folder {
+  name: Text,  // the path as the report shows it
+  path: Path,
+  search_error: io.Error? = none,  // why it couldn't be searched for sites
 }
 
-spec fn has_every_site(found: [Folder], top: Folder, names: [Text]) -> Bool {
-  if names.has("old.txt") and names.has("proposed.txt") and names.has("pages.txt") {
-    any folder in found { folder.path == top.path }
-  } else {
-    every name in names { accounts_for(found, top, name) }
+fn child_path(folder: Path, name: Str) -> Path { "{folder}/{name}" }
+
+fn Folder.child(self, name: Str) -> Folder {
+  Folder { name: "{@name.trim_suffix("/")}/{name}", path: child_path(@path, name) }
+}
+
+fn is_site_file(name: Str) -> Bool { SiteFile.all.any(file => file.file_name == name) }
+
+spec fn is_site(names: [Text]) -> Bool {
+  names.has("old.txt") or names.has("proposed.txt") or names.has("pages.txt")
+}
+
+spec fn is_found(found: [Folder], path: Path) -> Bool {
+  any folder in found { folder.path == path }
+}
+
+spec fn is_found_unsearchable(found: [Folder], path: Path) -> Bool {
+  any folder in found { folder.path == path and folder.search_error is not none }
+}
+
+spec fn was_plain_file(entry: Path) -> Bool {
+  any io.stat(path) returned stat { path == entry and stat?.kind == :file }
+}
+
+spec fn was_unreachable(entry: Path) -> Bool {
+  io.stat(entry) returned none or io.stat(entry) failed _
+}
+
+spec fn was_link(entry: Path) -> Bool {
+  any file_details.metadata(path, _) returned seen { path == entry and seen?.kind == :link }
+}
+
+// True if the entry was seen to be no folder, one with no site's file, or the site that it's in.
+spec fn was_no_other_site(entry: Path, site: Path) -> Bool {
+  (any io.stat(path) returned some(stat) { path == entry and stat.kind != :folder })
+    or (any io.list_names(path) returned names { path == entry and not is_site(names) })
+    or any io.is_same_file(path, other) returned true { path == entry and other == site }
+}
+
+// True if each of the folder's entries is among those found, or may be left out.
+spec fn has_every_site(found: [Folder], outer: Path, names: [Text]) -> Bool {
+  every name in names { accounts_for(found, outer, name, is_site(names)) }
+}
+
+spec fn accounts_for(found: [Folder], outer: Path, name: Str, is_in_site: Bool) -> Bool {
+  entry = child_path(outer, name)
+  name.starts_with(".")
+    or is_found(found, entry)
+    or was_plain_file(entry)
+    or (is_site([name]) and was_unreachable(entry))
+    or (is_in_site and was_no_other_site(entry, outer))
+}
+
+// True if each site that was listed, at any depth, was found, and was searched unless it's a link.
+spec fn has_every_listed_site(found: [Folder]) -> Bool {
+  after io.list_names(path) returned names {
+    if is_site(names) and not is_found_unsearchable(found, path) {
+      is_found(found, path) and (was_link(path) or has_every_site(found, path, names))
+    }
   }
 }
 
-// A folder with all of a site's files is a site. In any other, each folder is a site unless it's
-// hidden.
+spec fn has_every_unlisted_folder(found: [Folder]) -> Bool {
+  every io.list_names(path) failed _ { is_found_unsearchable(found, path) }
+}
+
+// Identifies a link, and the folder that it leads to, by whichever path they're reached.
+data Link { inode: Int, target_device: Int, target_inode: Int }
+
+// Returns the entry if it's a site, and then the sites inside it.
+fn sites_at(
+  entry: Folder,
+  outer: Folder,
+  is_in_site: Bool,
+  edit followed: Set<Link>,
+) -> List<Folder> {
+  target = io.stat(entry.path) else fail io.error(entry.path, :missing)
+  if target.kind is :file or (is_in_site and target.kind is not :folder) { return [] }
+  if is_in_site and io.is_same_file(entry.path, outer.path) { return [] }
+
+  // In a folder of sites, this is a site with all its files missing. It still isn't searched, or
+  // making the outer folder a site would hide what was found in it.
+  names = io.list_names(entry.path)
+  if not names.any(name => is_site_file(name)) {
+    return if is_in_site { [] } else { [entry] }
+  }
+
+  // Links behind links multiply the paths to a folder, so the search goes behind each just once.
+  if file_details.metadata(entry.path, follow: false) is some(link) and link.kind is :link {
+    is_new = followed.add(Link {
+      inode: link.inode,
+      target_device: target.device,
+      target_inode: target.inode,
+    })
+
+    if not is_new { return [entry] }
+  }
+
+  [entry] + sites_in(entry, names, edit followed)
+}
+
+fn sites_in(outer: Folder, names: [Text], edit followed: Set<Link>) -> List<Folder> {
+  claim has_every_site(result, outer.path, names)
+  claim has_every_listed_site(result), has_every_unlisted_folder(result)
+
+  is_in_site = names.any(name => is_site_file(name))
+  var found = List<Folder>()
+  for done, name in names {
+    invariant every earlier in names[..done] {
+      accounts_for(found, outer.path, earlier, is_in_site)
+    }
+
+    invariant has_every_listed_site(found), has_every_unlisted_folder(found)
+
+    if name.starts_with(".") { continue }
+    entry = outer.child(name)
+
+    // What's wrong with a site's own file is reported when the site is read.
+    if is_site_file(name) and (io.stat(entry.path) catch _ { none })?.kind != :folder { continue }
+    inner = sites_at(entry, outer, is_in_site, edit followed) catch e {
+      [Folder { ..entry, search_error: e }]
+    }
+
+    found.append(inner)
+  }
+
+  found
+}
+
+// Returns each site ahead of those inside it. What can't be searched may have been a site, so it's
+// kept, and reading it will say what's wrong.
 pub fn find(top: Folder) -> List<Folder> {
   claim if succeeds {
     result.size > 0 and any io.list_names(listed) returned names {
-      listed == top.path and has_every_site(result, top, names)
+      listed == top.path and has_every_site(result, top.path, names)
     }
   }
 
-  names = io.list_names(top.path) catch e { fail Unreadable { message: "{top.name}: {e.reason}" } }
-  if SiteFile.all.all(file => names.has(file.file_name)) { return [top] }
-
-  // This is an incomplete site, or a folder of sites with a stray file, so it counts as both.
-  var found = List<Folder>()
-  if SiteFile.all.any(file => names.has(file.file_name)) { found.push(top) }
-
-  for done, name in names {
-    invariant every earlier in names[..done] { accounts_for(found, top, earlier) }
-
-    if name.starts_with(".") { continue }
-    path = top.child_path(name)
-
-    // A broken or forbidden link may have been a site, so it's kept, and reading it will say what's
-    // wrong.
-    stat = io.stat(path) catch _ { none }
-    if stat?.kind != :file {
-      found.push(Folder { name: "{top.name.trim_suffix("/")}/{name}", path })
-    }
+  claim if succeeds {
+    has_every_listed_site(result) and has_every_unlisted_folder(result)
   }
 
+  names = io.list_names(top.path) catch e { fail top.unsearchable(e) }
+  var found = List<Folder>(), followed = Set<Link>()
+  if names.any(name => is_site_file(name)) { found.push(top) }
+  found.append(sites_in(top, names, edit followed))
   if found.is_empty() {
     fail Unreadable {
       message: "{top.name}: no sites here. A site is a folder with old.txt, proposed.txt and pages.txt",
@@ -73,12 +176,18 @@ pub fn find(top: Folder) -> List<Folder> {
   found
 }
 
+fn Folder.unsearchable(self, error: io.Error) -> Unreadable {
+  Unreadable { message: "{@name}: {error.reason}" }
+}
+
 fn Folder.unreadable(self, file: SiteFile, reason: Str) -> Unreadable {
   Unreadable { message: "{@name.trim_suffix("/")}/{file.file_name}: {reason}" }
 }
 
 fn Folder.read_file(self, file: SiteFile) -> List<u8> {
-  bytes = io.read(@child_path(file.file_name)) catch e { fail @unreadable(file, "{e.reason}") }
+  bytes = io.read(child_path(@path, file.file_name)) catch e {
+    fail @unreadable(file, "{e.reason}")
+  }
 
   // Such a file would seem to have no rules, and so to leave every page open.
   if bytes.has(0) {
@@ -89,27 +198,30 @@ fn Folder.read_file(self, file: SiteFile) -> List<u8> {
 }
 
 pub fn Folder.read_site(self) -> Site {
+  claim if @search_error is not none { fails }
+
   // Each part comes from its own file, so one that can't be read is never taken to be empty.
   claim if succeeds {
     any io.read(path, _) returned bytes {
-      path == @child_path("old.txt") and result.old_lines == lines.split(bytes)
+      path == child_path(@path, "old.txt") and result.old_lines == lines.split(bytes)
     }
   }
 
   claim if succeeds {
     any io.read(path, _) returned bytes {
-      path == @child_path("proposed.txt") and result.proposed_lines == lines.split(bytes)
+      path == child_path(@path, "proposed.txt") and result.proposed_lines == lines.split(bytes)
     }
   }
 
   claim if succeeds {
     any io.read(path, _) returned bytes {
-      path == @child_path("pages.txt")
+      path == child_path(@path, "pages.txt")
         and pages.parse_list(bytes) returns listed
         and result.pages == listed
     }
   }
 
+  if @search_error is some(error) { fail @unsearchable(error) }
   Site {
     old_lines: lines.split(@read_file(:old_robots)),
     proposed_lines: lines.split(@read_file(:proposed_robots)),

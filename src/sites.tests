@@ -109,3 +109,34 @@ test "putting a site's files into a folder hides no site" (tree: Tree, picks: [u
     expect Set.of(reported()).has_all(Set.of(audited))
   }
 }
+
+test "a folder that can't be listed, or a link that can't be followed, is unreadable" {
+  for path in ["top/a", "top/a/z"] { write_folder(path, :whole_site) }
+  path = each("top/odd", "top/a/odd")
+  match each(none, some("gone"), some("odd"), some(".."), some("/tmp")) {
+    some(target) => file_details.make_symlink(system.any_path(target), system.any_path(path))
+    none => {
+      write_folder(path, :whole_site)
+      file_details.chmod(system.any_path(path), 0o100)
+    }
+  }
+
+  expect Set.of(reported()) == Set.of([("top/a", true), ("top/a/z", true), (path, false)])
+}
+
+test "a site's own broken file is reported once, and its other files not at all" {
+  write_folder("top", :all_but(:old_robots))
+  file_details.make_symlink("gone", "top/old.txt")
+  file_details.make_symlink("pages.txt", "top/urls")
+  file_details.make_pipe("top/pipe", 0o600)
+  expect reported() == [("top", false)]
+}
+
+test "a link to a site is searched, unless it leads to the site that it's in" {
+  for path in ["top", "top/c", "top/c/shop"] { write_folder(path, :whole_site) }
+  file_details.make_symlink("c", "top/a")
+  file_details.make_symlink("c", "top/b")
+  file_details.make_symlink(".", "top/c/itself")
+  expect reported().map(((name, _)) => name)
+    == ["top", "top/a", "top/a/shop", "top/b", "top/b/shop", "top/c", "top/c/shop"]
+}

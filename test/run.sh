@@ -20,7 +20,7 @@ echo 'Disallow: /sh' >> sites/a/proposed.txt
 audit 1 sites
 grep -q 'CLOSES 1 page because proposed.txt:4 now applies' out
 
-# A link is followed within the named folder, or if it's named itself.
+# A link is followed within the folder that it's in, or if it's named itself.
 cp sites/a/*.txt elsewhere
 ln -s a sites/linked
 ln -s ../elsewhere sites/outside
@@ -30,6 +30,20 @@ audit 2 sites
 grep -q "^2 sites audited: .* 2 couldn't be read" out
 grep -q sites/outside err
 grep -q sites/broken err
+
+# These links make 3^20 paths to the innermost site, and loops at each level.
+site=nested
+for _ in $(seq 20); do
+  mkdir -p $site/inner
+  cp elsewhere/*.txt $site
+  ln -s inner $site/a
+  ln -s inner $site/z
+  ln -s . $site/itself
+  site=$site/inner
+done
+cp elsewhere/*.txt $site
+audit 1 nested
+grep -q "^$site (3 pages)" out
 
 # A report that was lost doesn't look like a finished audit.
 if [ -c /dev/full ]; then
