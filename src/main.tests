@@ -264,6 +264,39 @@ test "each site is audited whatever the others are like, and the worst sets the 
   })
 }
 
+// Runs the command on one site, s.
+fn expect_report(old_text: Str, proposed_text: Str, page_list: Str, exit_code: Int, stdout: Str) {
+  scenarios.run(main, autostart: false, () => {
+    write_site("s", proposed_text, page_list)
+    scenarios.write_file("s/old.txt", old_text)
+    expect run_command("s") == CommandResult { exit_code, stdout }
+  })
+}
+
+test "a blank in a rule's path gets a warning, and closes no more pages" with scenarios {
+  proposed_text = """
+    User-agent: *
+    Disallow: /cart /admin
+    Disallow: /tmp\u{a0}# pasted
+    Disallow:  /my%20page \t# a sound rule
+    Allow: /a\t/b
+
+    """
+  expect_report("", proposed_text, "/\n/cart\n/admin\n/tmp\n", exit_code: 1, stdout: """
+    s (4 pages)
+      no verdict changes
+      warning: proposed.txt:2  Disallow: /cart /admin
+        the path has a blank, which is read as part of it
+      warning: proposed.txt:3  Disallow: /tmp\u{a0}# pasted
+        the path has a blank, which is read as part of it
+      warning: proposed.txt:5  Allow: /a /b
+        the path has a blank, which is read as part of it
+
+    1 site audited: 0 verdicts changed (0 closed, 0 opened), 3 warnings in proposed files.
+
+    """)
+}
+
 const scraps: List<Text> = [
   "\nUser-agent: ",
   "\nAllow: /",
