@@ -75,6 +75,32 @@ test "a colon in a path or a URL isn't taken for a second field" {
     == []
 }
 
+fn messages_for(line: [u8]) -> List<Text> {
+  find(lines.split(concat(["User-agent: *\n", line]))).map(warning => warning.mistake.message())
+}
+
+const blank_message = "the path has a blank, which is read as part of it"
+
+// Some of these characters, such as à, share their last byte with the no-break space.
+test "a character is reported as a blank exactly when it's one, and is part of a rule's path" {
+  field = each("Allow", "Disallow")
+  for code in u32(1)..0x2100 {
+    character = Char.of(code) else panic("surrogates come later")
+    if character is '\n' | '\r' { continue }
+    is_blank = character is ' ' | '\t' | '\u{a0}'
+    expect messages_for("{field}: /a{character}/b").has(blank_message) == is_blank
+    expect messages_for("{field}: \t*a{character} \t").has(blank_message) == (character == '\u{a0}')
+    expect messages_for("{field}: /a # b{character}c") == []
+    expect messages_for("{field}: /a" + "{character}".percent_encode()) == []
+    expect messages_for("Clean-param: ref{character}/a") == []
+  }
+}
+
+test "a no-break space in Latin-1 is a blank too" {
+  byte = u8(each(128..256))
+  expect messages_for(concat(["Disallow: /cart", [byte]])).has(blank_message) == (byte == 0xa0)
+}
+
 test "warnings of either kind come in the order of their lines" {
   expect mistakes("Disallow: /\nDisalow: /")
     == [(1, :rule_without_group), (2, :misspelled(:disallow))]
