@@ -9,7 +9,6 @@ Where SPEC.md is silent, the program follows RFC 9309. These are the choices tha
 - **Should a `*` be able to end inside an escape?** Here it can, since RFC 9309 compares the escaped bytes, so `Disallow: /*20` closes `/my page`. Matching whole characters would leave that open.
 - **Should a file over 500 KiB get a warning?** Google ignores the rest. Here it's read whole, so a late Allow can hide a change that Google would see.
 - **Should a page list with several hosts be refused?** Each host has its own robots.txt. Here all are judged by the site's, and a path that's on two hosts is shown once.
-- **Should a blank inside a path get a warning?** Here it's part of the path, and so is a no-break space at its end. So `Disallow: /a /b` closes neither page, and a listed `/a 200`, or two URLs on a line, is one odd page. A warning would also flag real names such as `/my page`.
 
 ## Rules that must always hold
 1. The longest matching rule wins, and allow wins a tie, whatever order the lines are in.
@@ -29,6 +28,8 @@ Where SPEC.md is silent, the program follows RFC 9309. These are the choices tha
 - Only an Allow or a Disallow, even an empty one, ends a group's list of crawlers. A blank line, Crawl-delay or Sitemap doesn't.
 - Groups are reported as joined if a blank line or another field (even one that's commented out), but no working rule, lies between two User-agent lines, or if rules follow a User-agent line that's misspelled, commented out or run into another line. They aren't if the later list, or the commented-out line, names every crawler of the earlier one.
 - There are also warnings for an unknown field, a missing colon, two fields on one line, a rule before any group, a path that can't match, and a name that's missing or only partly read. A version such as `/2.1` or `/v1.4`, or a final `*`, needs none.
+- A space, tab or no-break space in a rule's path is part of it, and gets a warning. In a path that isn't UTF-8, the byte A0 is a no-break space, as in Latin-1. A blank in a listed page gets no warning, so `/a 200` is one odd page.
+- A line gets only the first of these warnings that applies: two fields, a path that can't match, a blank.
 - With no blank before it, `Host:` isn't taken for a second field. Nor is `Allow:` or `Sitemap:`, unless a blank, `/`, `*`, `http` or nothing follows it.
 - The warning that every listed page is closed is only for the proposed file, and only for `*`, Googlebot and Bingbot. It names the Disallow that matches the most pages, and the longest in a tie.
 - Warnings are shown for both files, whatever `--crawler` says. Those in old.txt don't affect the exit code.

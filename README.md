@@ -1,6 +1,6 @@
 # robots-audit
 
-Shows which pages a proposed robots.txt edit would open or close to each crawler, across many sites, and which line is responsible. It also warns of misspelled fields, groups that were joined by accident, and a site that's left wholly closed to search engines.
+Shows which pages a proposed robots.txt edit would open or close to each crawler, across many sites, and which line is responsible. It also warns of misspelled fields, groups that were joined by accident, a blank in a rule's path, and a site that's left wholly closed to search engines.
 
 ## Running it
 Give each site a folder with three files:

@@ -13,6 +13,7 @@ pub type Mistake =
   | unknown_field
   | two_fields
   | path_never_matches
+  | blank_in_path
   | no_name
   | name_cut_short(name: Text)
   | joined_crawlers(agent_line_number: Int)
@@ -29,6 +30,7 @@ pub fn Mistake.message(self) -> Text {
     :unknown_field => "unknown field, so the line is ignored"
     :two_fields => "two fields on one line, so the second is read as part of the first"
     :path_never_matches => "the path doesn't start with / or *, so it matches no page"
+    :blank_in_path => "the path has a blank, which is read as part of it"
     :no_name => "the line names no crawler"
     :name_cut_short(name) => "only {name} is read as the crawler's name"
     :joined_crawlers(above) =>
@@ -91,6 +93,19 @@ fn has_second_field(value: [u8]) -> Bool {
   false
 }
 
+fn has_blank(path: [u8]) -> Bool {
+  if path.has(' ') or path.has('\t') { return true }
+
+  // A path that isn't UTF-8 is taken to be Latin-1.
+  if path.utf8() is none { path.has(0xa0) } else { path.contains("\u{a0}") }
+}
+
+fn path_mistake(path: [u8]) -> Mistake? {
+  if path.first() is some(first) and first is not '/' | '*' { return :path_never_matches }
+  if has_blank(path) { return :blank_in_path }
+  none
+}
+
 fn line_mistake(line: Line) -> Mistake? {
   if line.content().is_empty() { return none }
   field = line.field() else return ignored_line_mistake(line)
@@ -99,8 +114,7 @@ fn line_mistake(line: Line) -> Mistake? {
 
   match field {
     :user_agent => name_mistake(value)
-    :allow | :disallow if value.first() is some(first) and first is not '/' | '*' =>
-      :path_never_matches
+    :allow | :disallow => path_mistake(value)
     else => none
   }
 }
