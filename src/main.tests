@@ -297,6 +297,68 @@ test "a blank in a rule's path gets a warning, and closes no more pages" with sc
     """)
 }
 
+test "a plain % and %25 match each other, and are one page" with scenarios {
+  proposed_text = "User-agent: *\nDisallow: /100%25-wool\nDisallow: /50%-off\n"
+  expect_report(
+    "",
+    proposed_text,
+    "/\n/100%-wool\n/100%25-wool\n/50%25-off\n/%%32F\n/%2F\n",
+    exit_code: 1,
+    stdout: """
+      s (5 pages)
+        * (every crawler that neither file names)
+          CLOSES 1 page because proposed.txt:2 now applies
+            was: no rule matches
+            now: proposed.txt:2  Disallow: /100%25-wool  (under User-agent: *, line 1)
+              /100%-wool
+          CLOSES 1 page because proposed.txt:3 now applies
+            was: no rule matches
+            now: proposed.txt:3  Disallow: /50%-off  (under User-agent: *, line 1)
+              /50%25-off
+        warning: proposed.txt:3  Disallow: /50%-off
+          a % begins no escape, so it's read as %25
+
+      1 site audited: 2 verdicts changed (2 closed, 0 opened), 1 warning in proposed files.
+
+      """,
+  )
+}
+
+test "a plain % ranks as %25 does, and its warning in old.txt doesn't count" with scenarios {
+  old_text = "User-agent: *\nDisallow: /*off\nAllow: /5%\n"
+  proposed_text = "User-agent: *\nDisallow: /*off\nAllow: /5%25\n"
+  expect_report(old_text, proposed_text, "/\n/5%-off\n", exit_code: 0, stdout: """
+    s (2 pages)
+      no verdict changes
+      warning: old.txt:3  Allow: /5%
+        a % begins no escape, so it's read as %25
+
+    1 site audited: 0 verdicts changed (0 closed, 0 opened), 0 warnings in proposed files.
+
+    """)
+}
+
+test "a rule gets only the first warning that applies to its path" with scenarios {
+  proposed_text = "User-agent: *\nDisallow: /a% Disallow: /b\nDisallow: a% b\nDisallow: /20% off\n"
+  expect_report("", proposed_text, "/\n/20%25%20off\n", exit_code: 1, stdout: """
+    s (2 pages)
+      * (every crawler that neither file names)
+        CLOSES 1 page because proposed.txt:4 now applies
+          was: no rule matches
+          now: proposed.txt:4  Disallow: /20% off  (under User-agent: *, line 1)
+            /20%25%20off
+      warning: proposed.txt:2  Disallow: /a% Disallow: /b
+        two fields on one line, so the second is read as part of the first
+      warning: proposed.txt:3  Disallow: a% b
+        the path doesn't start with / or *, so it matches no page
+      warning: proposed.txt:4  Disallow: /20% off
+        the path has a blank, which is read as part of it
+
+    1 site audited: 1 verdict changed (1 closed, 0 opened), 3 warnings in proposed files.
+
+    """)
+}
+
 const scraps: List<Text> = [
   "\nUser-agent: ",
   "\nAllow: /",
