@@ -112,14 +112,8 @@ pub proof fn spelling_is_ignored(a: [u8], b: [u8]) {
   if not a.is_empty() { spelling_is_ignored(a[first_size(a)..], b[first_size(b)..]) }
 }
 
-spec fn has_stray_percent(text: [u8]) -> Bool {
-  if text.is_empty() { return false }
-  (text[0] == '%' and not starts_with_escape(text)) or has_stray_percent(text[first_size(text)..])
-}
-
-// Two different paths are never taken for the same one, if each % in them begins an escape.
+// Two different paths are never taken for the same one.
 pub proof fn different_paths_stay_apart(a: [u8], b: [u8]) {
-  require not has_stray_percent(a), not has_stray_percent(b)
   require normal_form(a) == normal_form(b)
   claim same_characters(a, b)
 

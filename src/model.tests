@@ -11,6 +11,7 @@ table Letter    | plain: Str | escaped: Str | length: Int {
   slash         | "/"        | "/"          | 1
   escaped_slash | "%2F"      | "%2f"        | 3
   accent        | "é"        | "%c3%A9"     | 6
+  percent       | "%-"       | "%25-"       | 4  // the dash keeps %ab from being an escape
   star          | "*"        | "*"          | 1  // a wildcard in a rule, and itself in a page
 }
 

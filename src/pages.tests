@@ -25,6 +25,18 @@ test "dot segments are resolved in the path alone" {
   expect path_of("/a/../b/./c?d=/../e") == "/b/c?d=/../e"
 }
 
+test "a page is listed once for each different run of characters, however its % is spelled" {
+  var listed = List<Text>()
+  for start in ["/", "/?", "https://x.example/./"] {
+    for path in ["%%32F", "%2%46", "%252F", "%2F", "%25252F", "%%252F", "%2", "%252"] {
+      listed.push(start + path)
+    }
+  }
+
+  expect parse_list(listed.join("\n")).map(page => page.listed).join(" ")
+    == "/%%32F /%2F /%25252F /%%252F /%2 /?%%32F /?%2F /?%25252F /?%%252F /?%2"
+}
+
 test "a list may have blank lines, comments and repeats" {
   expect parse_list("\u{feff}# pages\r\n/é\n\n /b \n/%c3%a9\n/robots.txt").map(page => page.listed)
     == ["/é", "/b"]

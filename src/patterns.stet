@@ -110,3 +110,17 @@ pub proof fn spellings_are_judged_alike(
   escapes.spelling_is_ignored(page, respelled_page)
   spellings_cover_the_same(rule, respelled_rule, normal_form(page))
 }
+
+// Writing %25 for a % that begins no escape is such a respelling, in a rule or in a page.
+pub proof fn stray_percent_is_its_escape(written: [u8], at: Int, escaped: [u8]) {
+  require 0 <= at < written.size, written[at] == '%', not escapes.starts_with_escape(written[at..])
+  require escaped == written[..at] + ['%', '2', '5'] + written[at + 1..]
+  claim same_characters(written, escaped), same_wildcards(written, escaped)
+
+  size = first_size(written)
+  if at == 0 {
+    spelling_is_its_own(written[1..])
+  } else {
+    stray_percent_is_its_escape(written[size..], at - size, escaped[size..])
+  }
+}

@@ -101,6 +101,19 @@ test "a no-break space in Latin-1 is a blank too" {
   expect messages_for(concat(["Disallow: /cart", [byte]])).has(blank_message) == (byte == 0xa0)
 }
 
+test "a % in a rule's path is reported exactly when two hex digits don't follow it" {
+  path =
+    each("/", "/%41", "*%") + "%" + each("", "2", "f", "G", "%", "*") + each("", "5", "F", "g", "$")
+  expect messages_for(each("Allow", "Disallow") + ": {path} # 5%")
+    == if path.bytes.percent_decode() is none {
+      ["a % begins no escape, so it's read as %25"]
+    } else {
+      []
+    }
+
+  expect messages_for("Sitemap: {path}") == []
+}
+
 test "warnings of either kind come in the order of their lines" {
   expect mistakes("Disallow: /\nDisalow: /")
     == [(1, :rule_without_group), (2, :misspelled(:disallow))]

@@ -135,3 +135,9 @@ proof fn spellings_cover_the_same(a: [u8], b: [u8], path: [u8]) {
     }
   }
 }
+
+proof fn spelling_is_its_own(text: [u8]) {
+  claim same_characters(text, text), same_wildcards(text, text)
+
+  if not text.is_empty() { spelling_is_its_own(text[first_size(text)..]) }
+}
