@@ -5,7 +5,6 @@ Where SPEC.md is silent, the program follows RFC 9309. These are the choices tha
 
 - **Should a misspelled field be obeyed?** Google obeys a few, such as `Disalow`, and other crawlers don't. Here the line is reported, and has no effect on a verdict.
 - **Should `Googlebot-Image` fall back on the `Googlebot` group?** Some vendors' crawlers do. Here each name stands alone, and a crawler that isn't named follows the general group (`*`). So `--crawler Googlebot-Image` shows no change when just the Googlebot group closes a page.
-- **Should a `%` that begins no escape equal `%25`?** Rule 4 could be read that way. Here it stays as written, so `/100%-wool` isn't `/100%25-wool`, and `Disallow: /*%` closes every page whose normalized path has an escape. A page that's listed one way and closed the other way goes unreported. Making them equal would mend that, but `/*%` would then match only `%25`.
 - **Should a `*` be able to end inside an escape?** Here it can, since RFC 9309 compares the escaped bytes, so `Disallow: /*20` closes `/my page`. Matching whole characters would leave that open.
 - **Should a file over 500 KiB get a warning?** Google ignores the rest. Here it's read whole, so a late Allow can hide a change that Google would see.
 - **Should a page list with several hosts be refused?** Each host has its own robots.txt. Here all are judged by the site's, and a path that's on two hosts is shown once.
@@ -19,9 +18,10 @@ Where SPEC.md is silent, the program follows RFC 9309. These are the choices tha
 6. A site that couldn't be read is never passed off as unchanged, and doesn't stop the others from being audited.
 7. Putting a site's three files into a folder never hides a site that was audited before.
 8. No link makes the search for sites endless.
+9. Writing `%25` for a `%` that begins no escape changes no verdict, and two paths with different characters are never taken for one page because of a `%`.
 
 ## Other rules
-- A rule's length is its bytes once escapes are normalized, so `%61` counts as 1 and `é` as 6. Each `*` and `$` counts as 1.
+- A rule's length is its bytes once escapes are normalized, so `%61` counts as 1, a `%` that begins no escape as 3, and `é` as 6. Each `*` and `$` counts as 1.
 - A reserved character differs from its escape, so `/a%2Fb` isn't `/a/b`. In a rule, `%2A` and `%24` match an ordinary `*` and `$`.
 - Paths are case-sensitive. Fields and crawlers' names aren't.
 - A name is the letters, digits, `-`, `_` and inner dots that a User-agent value starts with, so `Googlebot/2.1` is Googlebot.
@@ -29,7 +29,7 @@ Where SPEC.md is silent, the program follows RFC 9309. These are the choices tha
 - Groups are reported as joined if a blank line or another field (even one that's commented out), but no working rule, lies between two User-agent lines, or if rules follow a User-agent line that's misspelled, commented out or run into another line. They aren't if the later list, or the commented-out line, names every crawler of the earlier one.
 - There are also warnings for an unknown field, a missing colon, two fields on one line, a rule before any group, a path that can't match, and a name that's missing or only partly read. A version such as `/2.1` or `/v1.4`, or a final `*`, needs none.
 - A space, tab or no-break space in a rule's path is part of it, and gets a warning. In a path that isn't UTF-8, the byte A0 is a no-break space, as in Latin-1. A blank in a listed page gets no warning, so `/a 200` is one odd page.
-- A line gets only the first of these warnings that applies: two fields, a path that can't match, a blank.
+- A line gets only the first of these warnings that applies: two fields, a path that can't match, a blank, a `%` that begins no escape.
 - With no blank before it, `Host:` isn't taken for a second field. Nor is `Allow:` or `Sitemap:`, unless a blank, `/`, `*`, `http` or nothing follows it.
 - The warning that every listed page is closed is only for the proposed file, and only for `*`, Googlebot and Bingbot. It names the Disallow that matches the most pages, and the longest in a tie.
 - Warnings are shown for both files, whatever `--crawler` says. Those in old.txt don't affect the exit code.

@@ -1,6 +1,6 @@
 # robots-audit
 
-Shows which pages a proposed robots.txt edit would open or close to each crawler, across many sites, and which line is responsible. It also warns of misspelled fields, groups that were joined by accident, a blank in a rule's path, and a site that's left wholly closed to search engines.
+Shows which pages a proposed robots.txt edit would open or close to each crawler, across many sites, and which line is responsible. It also warns of misspelled fields, groups that were joined by accident, a blank or a `%` that begins no escape in a rule's path, and a site that's left wholly closed to search engines.
 
 ## Running it
 Give each site a folder with three files:
@@ -71,10 +71,10 @@ The numbers are those of the rules in NOTES.md. Each proof covers every input, f
 
 Splitting a file into lines, and reading a line's field, value and crawler's name, are only tested.
 
-**Wildcards and escapes (1 and 4).** Proved, starting from a rule's path as it's written:
+**Wildcards and escapes (1, 4 and 9).** Proved, starting from a rule's path as it's written:
 - A rule matches exactly when its wildcards can be filled in to give the start of the page's normalized path, or all of it if the rule ends in `$`. Its length is that of its normalized spelling.
-- Writing a character plainly or escaped, in a rule or a page's path, changes neither the match nor the length. The exceptions are reserved characters, `%`, and a rule's `*` and final `$`.
-- Paths with different characters stay different when they're normalized, if each `%` in them begins an escape.
+- Writing a character plainly or escaped, in a rule or a page's path, changes neither the match nor the length. That includes writing `%25` for a `%` that begins no escape. The exceptions are reserved characters, and a rule's `*` and final `$`.
+- Paths with different characters stay different when they're normalized.
 
 Taking the path from a listed URL, and resolving its `.` and `..`, are only tested.
 

@@ -6,7 +6,7 @@ const always_plain =
   ascii_set_where(c => c is 'a'..='z' | 'A'..='Z' | '0'..='9' | '-' | '.' | '_' | '~' | '*' | '$')
 
 // Escaping one of these changes a URL's meaning, so each stays as it was written.
-const reserved = ascii_set(":/?#[]@!&'()+,;=%")
+const reserved = ascii_set(":/?#[]@!&'()+,;=")
 
 const hex_digits = "0123456789ABCDEF"
 
@@ -16,6 +16,11 @@ fn escape_at(path: [u8], at: Size) -> u8? {
   high = try path.get(at + 1)?.to_digit(16)
   low = try path.get(at + 2)?.to_digit(16)
   u8(high * 16 + low)
+}
+
+// A % that begins no escape stands for itself, and so is normalized to %25.
+pub fn has_stray_percent(path: [u8]) -> Bool {
+  any at, byte in path { byte == '%' and escape_at(path, at) is none }
 }
 
 pub fn normalize(path: [u8]) -> List<u8> {
@@ -48,7 +53,7 @@ pub spec fn is_hex(byte: u8) -> Bool { digit_of(byte) < 16 }
 
 pub spec fn is_reserved(byte: u8) -> Bool {
   byte is ':' | '/' | '?' | '#' | '[' | ']' | '@'
-    or byte is '!' | '&' | '\'' | '(' | ')' | '+' | ',' | ';' | '=' | '%'
+    or byte is '!' | '&' | '\'' | '(' | ')' | '+' | ',' | ';' | '='
 }
 
 spec fn is_unreserved(byte: u8) -> Bool {

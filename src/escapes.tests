@@ -17,9 +17,9 @@ test "a reserved character differs from its escape" {
 
 test "an escape is decoded only once" { expect normal("/%2541") == "/%2541" }
 
-test "a % that begins no escape is left alone" {
+test "a % that begins no escape becomes %25" {
   path = each("/100%", "/%4", "/%zz", "/%+1", "/%-1")
-  expect normal(path) == path
+  expect normal(path) == path.replace("%", "%25")
 }
 
 test "escaping a character that isn't reserved changes nothing" (bytes: List<(u8, Bool)>) {

@@ -29,16 +29,18 @@ test "either side may be escaped" {
 }
 
 test "a wildcard may end inside an escape, however the page is spelled" {
-  expect matches(each("/*%", "/*A9"), each("/café", "/caf%c3%a9"))
+  expect matches("/*A9", each("/café", "/caf%c3%a9"))
 }
 
-test "a % that begins no escape differs from %25" {
-  expect matches("/100%-wool", "/100%-wool") and not matches("/100%-wool", "/100%25-wool")
+test "a % that begins no escape is %25, and matches only a percent sign" {
+  expect matches(each("/100%-wool", "/100%25-wool", "/*%"), each("/100%-wool", "/100%25-wool"))
+  expect not matches("/*%", each("/café", "/caf%c3%a9"))
 }
 
 test "length counts * and $, and doesn't depend on spelling" {
   expect Pattern("/*.php$").length == 7
   expect Pattern(each("/a", "/%61")).length == 2
+  expect Pattern(each("/%", "/%25")).length == 4
   expect Pattern(each("/é", "/%C3%A9")).length == 7
 }
 

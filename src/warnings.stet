@@ -1,6 +1,7 @@
 // Finds lines that crawlers won't read the way their author probably meant.
 
 import ./crawlers { Crawler }
+import ./escapes
 import ./lines { Field, Line }
 import ./pages { Page }
 import ./robots { Robots }
@@ -14,6 +15,7 @@ pub type Mistake =
   | two_fields
   | path_never_matches
   | blank_in_path
+  | stray_percent
   | no_name
   | name_cut_short(name: Text)
   | joined_crawlers(agent_line_number: Int)
@@ -31,6 +33,7 @@ pub fn Mistake.message(self) -> Text {
     :two_fields => "two fields on one line, so the second is read as part of the first"
     :path_never_matches => "the path doesn't start with / or *, so it matches no page"
     :blank_in_path => "the path has a blank, which is read as part of it"
+    :stray_percent => "a % begins no escape, so it's read as %25"
     :no_name => "the line names no crawler"
     :name_cut_short(name) => "only {name} is read as the crawler's name"
     :joined_crawlers(above) =>
@@ -103,6 +106,7 @@ fn has_blank(path: [u8]) -> Bool {
 fn path_mistake(path: [u8]) -> Mistake? {
   if path.first() is some(first) and first is not '/' | '*' { return :path_never_matches }
   if has_blank(path) { return :blank_in_path }
+  if escapes.has_stray_percent(path) { return :stray_percent }
   none
 }
 
