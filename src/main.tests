@@ -359,6 +359,29 @@ test "a rule gets only the first warning that applies to its path" with scenario
     """)
 }
 
+test "moving a rule past a file's first 500 KiB doesn't get the all-clear" with scenarios {
+  top = "User-agent: *\nDisallow: /shop\n"
+  moved = "Allow: /shop/hats\n"
+  padding = ("#".repeat(79) + "\n").repeat(7000)
+  expect_report(
+    top + moved + padding,
+    top + padding + moved,
+    "/\n/shop/hats\n",
+    exit_code: 1,
+    stdout: """
+      s (2 pages)
+        no verdict changes
+        warning: old.txt:6403  {"#".repeat(79)}
+          the file is over 500 KiB, and some crawlers stop reading here
+        warning: proposed.txt:6402  {"#".repeat(79)}
+          the file is over 500 KiB, and some crawlers stop reading here
+
+      1 site audited: 0 verdicts changed (0 closed, 0 opened), 1 warning in proposed files.
+
+      """,
+  )
+}
+
 const scraps: List<Text> = [
   "\nUser-agent: ",
   "\nAllow: /",
