@@ -114,6 +114,33 @@ test "a % in a rule's path is reported exactly when two hex digits don't follow 
   expect messages_for("Sitemap: {path}") == []
 }
 
+const size_message = "the file is over 500 KiB, and some crawlers stop reading here"
+
+test "the line that holds byte 512,001 is reported, however the file is saved" {
+  ending = each("\n", "\r", "\r\n")
+  start = each("", "\u{feff}") + " # é {ending}#"
+  later_lines = [ending, "\t# a {ending}", ending, "# b{ending}"]
+
+  // The number of the line that each byte after the padding belongs to.
+  var numbers = List<Int>()
+  for index, line in later_lines { numbers.grow_by(line.size, index + 2) }
+
+  for fitting, number in numbers {
+    file = start + "x".repeat(512_000 - start.size - fitting) + later_lines.join("")
+    expect mistakes(file[..512_000]) == []
+    for size in [512_001, file.size] {
+      expect mistakes(file[..size]).map(((at, mistake)) => (at, mistake.message()))
+        == [(number, size_message)]
+    }
+  }
+}
+
+test "a file's size is reported after its line's other mistakes, and before the next line's" {
+  found = mistakes("#".repeat(511_995) + "\nAllow: a\nAlow: /")
+  expect found.map(((number, mistake)) => (number, mistake.message() == size_message))
+    == [(2, false), (2, false), (2, true), (3, false)]
+}
+
 test "warnings of either kind come in the order of their lines" {
   expect mistakes("Disallow: /\nDisalow: /")
     == [(1, :rule_without_group), (2, :misspelled(:disallow))]
