@@ -6,7 +6,6 @@ Where SPEC.md is silent, the program follows RFC 9309. These are the choices tha
 - **Should a misspelled field be obeyed?** Google obeys a few, such as `Disalow`, and other crawlers don't. Here the line is reported, and has no effect on a verdict.
 - **Should `Googlebot-Image` fall back on the `Googlebot` group?** Some vendors' crawlers do. Here each name stands alone, and a crawler that isn't named follows the general group (`*`). So `--crawler Googlebot-Image` shows no change when just the Googlebot group closes a page.
 - **Should a `*` be able to end inside an escape?** Here it can, since RFC 9309 compares the escaped bytes, so `Disallow: /*20` closes `/my page`. Matching whole characters would leave that open.
-- **Should a file over 500 KiB get a warning?** Google ignores the rest. Here it's read whole, so a late Allow can hide a change that Google would see.
 - **Should a page list with several hosts be refused?** Each host has its own robots.txt. Here all are judged by the site's, and a path that's on two hosts is shown once.
 
 ## Rules that must always hold
@@ -30,8 +29,9 @@ Where SPEC.md is silent, the program follows RFC 9309. These are the choices tha
 - There are also warnings for an unknown field, a missing colon, two fields on one line, a rule before any group, a path that can't match, and a name that's missing or only partly read. A version such as `/2.1` or `/v1.4`, or a final `*`, needs none.
 - A space, tab or no-break space in a rule's path is part of it, and gets a warning. In a path that isn't UTF-8, the byte A0 is a no-break space, as in Latin-1. A blank in a listed page gets no warning, so `/a 200` is one odd page.
 - A line gets only the first of these warnings that applies: two fields, a path that can't match, a blank, a `%` that begins no escape.
+- A robots file of more than 512,000 bytes, counting any byte-order mark, gets one warning and is still judged whole. It's on the line that holds byte 512,001, after that line's other mistakes. A line's ending belongs to that line.
 - With no blank before it, `Host:` isn't taken for a second field. Nor is `Allow:` or `Sitemap:`, unless a blank, `/`, `*`, `http` or nothing follows it.
-- The warning that every listed page is closed is only for the proposed file, and only for `*`, Googlebot and Bingbot. It names the Disallow that matches the most pages, and the longest in a tie.
+- The warning that every listed page is closed comes last. It's only for the proposed file, and only for `*`, Googlebot and Bingbot. It names the Disallow that matches the most pages, and the longest in a tie.
 - Warnings are shown for both files, whatever `--crawler` says. Those in old.txt don't affect the exit code.
 - The rule that now decides a page is blamed if adding it alone would change the verdict, or if the edit's removals alone wouldn't. Otherwise the rule that used to decide is.
 - The summary counts a verdict for each page and crawler, so a page may count several times.

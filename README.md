@@ -1,6 +1,6 @@
 # robots-audit
 
-Shows which pages a proposed robots.txt edit would open or close to each crawler, across many sites, and which line is responsible. It also warns of misspelled fields, groups that were joined by accident, a blank or a `%` that begins no escape in a rule's path, and a site that's left wholly closed to search engines.
+Shows which pages a proposed robots.txt edit would open or close to each crawler, across many sites, and which line is responsible. It also warns of misspelled fields, groups that were joined by accident, a blank or a `%` that begins no escape in a rule's path, a file over 500 KiB, and a site that's left wholly closed to search engines.
 
 ## Running it
 Give each site a folder with three files:
@@ -87,6 +87,8 @@ Taking the path from a listed URL, and resolving its `.` and `..`, are only test
 Printing is only tested. On generated files, one test compares every line that's printed about a change, including the responsible line, with a separate, slow model.
 
 **Hidden sites.** Proved: a crawler's rules count as hiding the site exactly when they close every listed page, and no Disallow among them matches more pages than the one that's named. Which crawlers are looked at is only tested.
+
+**Large files.** Proved: a robots file gets the size warning exactly when it has more than 512,000 bytes. That it comes once, and on which line, is only tested.
 
 **Finding sites, and exit codes (6 to 8).** Proved, once the command line has been accepted:
 - Every named folder is searched, and every site that's found is tried, whatever became of the others. In a folder of sites, only plain files and hidden names are left out.

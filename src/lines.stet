@@ -16,19 +16,28 @@ pub table Field  | title: Str {
 }
 
 // A line is kept as bytes, since old files are often in Latin-1.
-pub data Line { number: Int, bytes: List<u8> }
+pub data Line {
+  number: Int,
+  bytes: List<u8>,
+  end: Int,  // the size of the saved file up to here, with this line's ending
+}
 
 // A line may end in LF, CR LF or CR. Drops a byte-order mark, and the blanks around each line.
 pub fn split(file: [u8]) -> List<Line> {
   // The report tells rules apart by their lines' numbers.
   claim every index, line in result { line.number == index + 1 }
 
-  text = (file.strip_prefix("\u{feff}") else file).replace("\r\n", "\n")
-  var lines = List<Line>()
-  for index, bytes in text.split_in(ascii_set("\r\n")) {
-    lines.push(Line { number: index + 1, bytes: bytes.trim() })
+  // Every byte is counted, even those that are dropped.
+  claim result.last()?.end == file.size, every line in result { line.end <= file.size }
+
+  var lines = List<Line>(), rest = file.strip_prefix("\u{feff}") else file
+  while rest.find_in(ascii_set("\r\n")) is some(size) {
+    bytes = rest[..size]
+    rest = rest[size..].strip_prefix("\r\n") else rest[size + 1..]
+    lines.push(Line { number: lines.size + 1, bytes: bytes.trim(), end: file.size - rest.size })
   }
 
+  lines.push(Line { number: lines.size + 1, bytes: rest.trim(), end: file.size })
   lines
 }
 

@@ -1,4 +1,4 @@
-fn line(text: Str) -> Line { Line { number: 1, bytes: text.bytes } }
+fn line(text: Str) -> Line { Line { number: 1, bytes: text.bytes, end: text.size } }
 
 test "each kind of line ending counts as one line" {
   lines = split("\u{feff}a\r\n b\t\r\rc\nd")

@@ -21,6 +21,7 @@ pub type Mistake =
   | joined_crawlers(agent_line_number: Int)
   | joined_rules(agent_line_number: Int)
   | rule_without_group
+  | oversized_file
   | hides_site(crawler_name: Text)
 
 pub data Warning { line: Line, mistake: Mistake }
@@ -41,6 +42,7 @@ pub fn Mistake.message(self) -> Text {
     :joined_rules(above) =>
       "joined groups: this starts no group, so the rules below go to the group of line {above}"
     :rule_without_group => "no User-agent line comes before this rule, so no crawler follows it"
+    :oversized_file => "the file is over 500 KiB, and some crawlers stop reading here"
     :hides_site(crawler_name) => "every listed page is closed to {crawler_name}"
   }
 }
@@ -154,6 +156,8 @@ fn listed_keys(rest: [Line]) -> Set<Text> {
 type SinceAgent = only_comments | gap | rule
 
 fn group_warnings(file: [Line]) -> List<Warning> {
+  claim every warning in result { warning.mistake is not :oversized_file }
+
   var found = List<Warning>(), since = SinceAgent.rule
   var agent_line_number: Int? = none, lost_agent: Line? = none
 
@@ -200,10 +204,28 @@ fn group_warnings(file: [Line]) -> List<Warning> {
   found
 }
 
+// Google reads no more of a file than this.
+const max_file_bytes = 500 * 1024
+
+fn size_warnings(file: [Line]) -> List<Warning> {
+  line = file.first_where(line => line.end > max_file_bytes) else return []
+  [Warning { line, mistake: :oversized_file }]
+}
+
 pub fn find(file: [Line]) -> List<Warning> {
   single_lines =
     file.filter_map(line => line_mistake(line).map(mistake => Warning { line, mistake }))
-  (single_lines + group_warnings(file)).sorted_by(warning => warning.line.number)
+  (single_lines + group_warnings(file) + size_warnings(file)).sorted_by(
+    warning => warning.line.number
+  )
+}
+
+// Whatever a file holds, it gets the warning exactly when it's too large as saved.
+pub proof fn oversized_file_is_reported(file: [u8]) {
+  require find(lines.split(file)) returns _  // It could run out of memory.
+
+  claim (file.size > 512_000)
+    == any warning in find(lines.split(file)) { warning.mistake is :oversized_file }
 }
 
 spec fn pages_matched(rule: Rule, listed: [Page]) -> Int {
