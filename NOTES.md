@@ -1,13 +1,5 @@
 # Notes
 
-## Open questions
-Where SPEC.md is silent, the program follows RFC 9309. These are the choices that the owner may want to change.
-
-- **Should a misspelled field be obeyed?** Google obeys a few, such as `Disalow`, and other crawlers don't. Here the line is reported, and has no effect on a verdict.
-- **Should `Googlebot-Image` fall back on the `Googlebot` group?** Some vendors' crawlers do. Here each name stands alone, and a crawler that isn't named follows the general group (`*`). So `--crawler Googlebot-Image` shows no change when just the Googlebot group closes a page.
-- **Should a `*` be able to end inside an escape?** Here it can, since RFC 9309 compares the escaped bytes, so `Disallow: /*20` closes `/my page`. Matching whole characters would leave that open.
-- **Should a page list with several hosts be refused?** Each host has its own robots.txt. Here all are judged by the site's, and a path that's on two hosts is shown once.
-
 ## Rules that must always hold
 1. The longest matching rule wins, and allow wins a tie, whatever order the lines are in.
 2. A crawler with its own group never inherits the general group's rules.
@@ -20,6 +12,8 @@ Where SPEC.md is silent, the program follows RFC 9309. These are the choices tha
 9. Writing `%25` for a `%` that begins no escape changes no verdict, and two paths with different characters are never taken for one page because of a `%`.
 
 ## Other rules
+Where SPEC.md is silent, the program follows RFC 9309.
+
 - A rule's length is its bytes once escapes are normalized, so `%61` counts as 1, a `%` that begins no escape as 3, and `é` as 6. Each `*` and `$` counts as 1.
 - A reserved character differs from its escape, so `/a%2Fb` isn't `/a/b`. In a rule, `%2A` and `%24` match an ordinary `*` and `$`.
 - Paths are case-sensitive. Fields and crawlers' names aren't.

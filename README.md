@@ -59,7 +59,14 @@ Without `--crawler`, it compares every crawler that either file names, and `*` f
 
 If a pipe's reader stops early, as `| head` does, the audit ends quietly with 141.
 
-It only reads the folders that you name, and fetches nothing. It reads robots.txt as RFC 9309 describes, and some real crawlers are more forgiving: NOTES.md has the details. Eighty sites, each with 10,000 pages, 1,000 rules and a small edit, take about a second.
+It only reads the folders that you name, and fetches nothing. Eighty sites, each with 10,000 pages, 1,000 rules and a small edit, take about a second.
+
+## Limits
+It reads robots.txt as RFC 9309 describes, and NOTES.md has the details. A real crawler may judge a page differently, because here:
+- A misspelled field, such as `Disalow`, is reported but isn't obeyed. Google obeys a few.
+- Googlebot-Image doesn't fall back on Googlebot. Like any crawler that isn't named, it follows the `*` groups.
+- A `*` may end inside an escape, so `Disallow: /*20` closes `/my page`, which is `/my%20page`.
+- Every listed page is judged by the site's own file, whatever its host. A path that's on two hosts is shown once.
 
 ## What's proved, and what's tested
 The numbers are those of the rules in NOTES.md. Each proof covers every input, for a run that finishes.
