@@ -5,11 +5,14 @@
 2. A crawler with its own group never inherits the general group's rules.
 3. All the groups that name a crawler are combined before any page is judged.
 4. A rule matches just the pages that its `*` and `$` describe, whether a character is written plainly or escaped.
-5. Every changed verdict is reported, and no other, with a line that the edit really added or took away for that crawler, and that makes a difference to the page.
+5. Every changed verdict is either listed or counted as expected, never both, and no other verdict is. It's listed with a line that the edit really added or took away for that crawler, and that makes a difference to the page.
 6. A site that couldn't be read is never passed off as unchanged, and doesn't stop the others from being audited.
 7. Putting a site's three files into a folder never hides a site that was audited before.
 8. No link makes the search for sites endless.
 9. Writing `%25` for a `%` that begins no escape changes no verdict, and two paths with different characters are never taken for one page because of a `%`.
+10. With `--expect`, exit code 0 means that every expectation of a listed page is met, and every change was expected, for every crawler at all, or every chosen one.
+11. Expectations never alter a verdict or its responsible line.
+12. Without `--expect`, no expect.txt is read, and nothing about expectations is printed.
 
 ## Other rules
 Where SPEC.md is silent, the program follows RFC 9309.
@@ -25,7 +28,7 @@ Where SPEC.md is silent, the program follows RFC 9309.
 - A line gets only the first of these warnings that applies: two fields, a path that can't match, a blank, a `%` that begins no escape.
 - A robots file of more than 512,000 bytes, counting any byte-order mark, gets one warning and is still judged whole. It's on the line that holds byte 512,001, after that line's other mistakes. A line's ending belongs to that line.
 - With no blank before it, `Host:` isn't taken for a second field. Nor is `Allow:` or `Sitemap:`, unless a blank, `/`, `*`, `http` or nothing follows it.
-- The warning that every listed page is closed comes last. It's only for the proposed file, and only for `*`, Googlebot and Bingbot. It names the Disallow that matches the most pages, and the longest in a tie.
+- The warning that every listed page is closed comes after the other warnings. It's only for the proposed file, and only for `*`, Googlebot and Bingbot. It names the Disallow that matches the most pages, and the longest in a tie. It's dropped if every listed page is expected closed to that crawler, whatever `--crawler` says.
 - Warnings are shown for both files, whatever `--crawler` says. Those in old.txt don't affect the exit code.
 - The rule that now decides a page is blamed if adding it alone would change the verdict, or if the edit's removals alone wouldn't. Otherwise the rule that used to decide is.
 - The summary counts a verdict for each page and crawler, so a page may count several times.
@@ -35,3 +38,9 @@ Where SPEC.md is silent, the program follows RFC 9309.
 - A named folder with none of the three files is a folder of sites, where only plain files and hidden names are skipped. A folder in it that has none of the three is reported as unreadable, and isn't searched, since that would break rule 7.
 - A link can't be followed out of the folder that it's in, so it's reported as unreadable unless it's named on the command line. That goes for a site's three files too.
 - A link to a site is audited under the link's path as well, but a site's link to itself is skipped. If several paths lead to one link, the sites behind it are reported under the first.
+- A crawler that an expectation names is compared and counted by itself, even if that line matches no page. The report's `*` stands for the rest, so only lines with `*` apply to it. That goes for `--crawler '*'` and the warning about `*` too.
+- A change that contradicts its expectation is listed and counted twice: as a change, and as unmet.
+- An expectation's path needn't be UTF-8, as a rule's needn't, and a `#` anywhere starts a comment.
+- A line of a site's own file matches a page even if later lines override it. One for /robots.txt matches none, since that page is left out.
+- An expect.txt that's a folder, or a link that can't be followed, is present, so with `--expect` its site is unreadable. An expect.txt in a folder of sites isn't read.
+- Only the first fault in the `--expect` FILEs is reported.
