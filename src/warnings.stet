@@ -112,6 +112,11 @@ fn path_mistake(path: [u8]) -> Mistake? {
   none
 }
 
+// What an Allow or Disallow with this path would be warned of.
+pub fn rule_path_mistake(path: [u8]) -> Mistake? {
+  if has_second_field(path) { :two_fields } else { path_mistake(path) }
+}
+
 fn line_mistake(line: Line) -> Mistake? {
   if line.content().is_empty() { return none }
   field = line.field() else return ignored_line_mistake(line)

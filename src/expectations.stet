@@ -1,0 +1,55 @@
+// What the user expects of an edit, in lines such as `closed GPTBot,CCBot /`.
+
+import ./crawlers { Crawler }
+import ./lines { Line }
+import ./patterns { Pattern }
+import ./rules { Verdict }
+import ./warnings { Mistake }
+
+pub data Expectation {
+  verdict: Verdict,
+  crawlers: List<Crawler>,  // here `*` is every crawler, even one with its own group
+  pattern: Pattern,
+  source: Source,
+  line_number: Int,
+}
+
+// A file of expectations.
+pub data Source {
+  name: Text,    // the path as the report shows it
+  is_own: Bool,  // it's one site's expect.txt, and not a file that all the sites share
+}
+
+pub data BadLine { number: Int, path_mistake: Mistake? = none }
+
+pub fn BadLine.message(self) -> Text {
+  match @path_mistake {
+    some(mistake) =>
+      "line {@number}: a rule with this path would get a warning: {mistake.message()}"
+    none => "line {@number}: expected open or closed, crawlers' names joined by commas, and a path"
+  }
+}
+
+fn Expectation.parse(line: Line, source: Source) -> Expectation {
+  bad_line = BadLine { number: line.number }
+  words = line.content().split_in(ascii_set(" \t")).filter(word => not word.is_empty())
+  [first, names, path] = words else fail bad_line
+  verdict = Verdict.from_name(first.utf8_lossy().lower_ascii()) else fail bad_line
+  named = names.utf8_lossy().split(',').map(name => Crawler.read(name) else fail bad_line)
+  if warnings.rule_path_mistake(path) is some(mistake) {
+    fail BadLine { ..bad_line, path_mistake: mistake }
+  }
+
+  Expectation { verdict, crawlers: named, pattern: Pattern(path), source, line_number: line.number }
+}
+
+pub fn parse_list(file: [u8], source: Source) -> List<Expectation> {
+  var parsed = List<Expectation>()
+  for line in lines.split(file) {
+    if not line.content().is_empty() { parsed.push(Expectation.parse(line, source)) }
+  }
+
+  parsed
+}
+
+pub fn Expectation.place(self) -> Text { "{@source.name}:{@line_number}" }

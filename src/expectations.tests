@@ -1,0 +1,45 @@
+fn parse_policy(file: [u8]) -> List<Expectation> {
+  parse_list(file, Source { name: "policy.txt", is_own: false })
+}
+
+test "a line has a verdict in any case, names and a path, between spaces or tabs" {
+  gap = each(" ", "\t", " \t ")
+  (word, verdict) = each(("open", Verdict.open), ("Open", Verdict.open), ("CLOSED", Verdict.closed))
+  parsed = parse_policy("{gap}{word}{gap}GPTBot,*,archive.org_bot{gap}/é/*.pdf${gap}")
+  expect parsed.size == 1 and parsed[0].verdict == verdict
+  expect parsed[0].crawlers.map(crawler => crawler.name) == ["GPTBot", "*", "archive.org_bot"]
+  expect parsed[0].pattern == Pattern("/%C3%A9/*.pdf$")
+}
+
+test "a file may have blank lines, comments and any line ending, or nothing at all" {
+  parsed = parse_policy("\u{feff}# rollout\r\nopen a /a # why\r\rclosed b *b#c\n")
+  expect parsed.map(line => (line.place(), line.pattern))
+    == [("policy.txt:2", Pattern("/a")), ("policy.txt:4", Pattern("*b"))]
+  expect parse_policy(each("", "\n \t\n", "# closed * /")) == []
+}
+
+test "a path may be in Latin-1, as a rule's may" {
+  expect parse_policy(concat(["closed * /caf", [0xe9]]))[0].pattern == Pattern("/caf%E9")
+}
+
+test "a line without just three words, or with another verdict, is bad" {
+  line = each("closed", "closed /", "closed a # /", "closed a / b", "closed\u{c}a /", "allow a /")
+  expect parse_policy("open * /\n{line}") fails BadLine { number: 2, path_mistake: none }
+}
+
+test "a name that --crawler would refuse is bad" {
+  names = each("a, b", "a,", ",a", "a,,b", "a;b", "a/2.1", "a*", "**", "a.", "é", "*\u{c}a")
+  expect parse_policy("closed {names} /") fails BadLine { number: 1, path_mistake: none }
+}
+
+test "a path is bad exactly when a rule with it gets a warning" {
+  scraps = ["", "/", "*", "$", "a", "%", "%2F", "\u{a0}", "Disallow:", "shallow:"]
+  path = each("/", "*", "a") + each(scraps) + each(scraps)
+  mistake = warnings.find(lines.split("User-agent: *\nAllow: {path}")).first()?.mistake
+  _ = parse_policy("open * {path}") catch bad_line {
+    expect mistake is not none and bad_line.path_mistake == mistake
+    return
+  }
+
+  expect mistake is none
+}
