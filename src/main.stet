@@ -2,6 +2,7 @@ import cli
 import io
 import printf
 import ./crawlers { Crawler }
+import ./expectations { Expectation, Source }
 import ./report { Totals }
 import ./sites { Folder, Unreadable }
 
@@ -12,15 +13,19 @@ import ./sites { Folder, Unreadable }
 data Options {
   folders: Folders,
   chosen: List<Crawler>,  // compare verdicts for this crawler only
+  // show only what departs from this file, and each site's expect.txt
+  policy_files: List<cli.File>,
 }
 
 type Folders = List<cli.File> where it.size > 0
 
-Options is cli.Cli { folders as "FOLDER", chosen as "-c --crawler NAME" }
+Options is cli.Cli {
+  folders as "FOLDER", chosen as "-c --crawler NAME", policy_files as "--expect FILE"
+}
 
 // A site that couldn't be read is never reported on.
 claim before report.audit(name, site, _, _) {
-  any Folder.read_site(folder) returned contents { folder.name == name and contents == site }
+  any Folder.read_site(folder, _) returned contents { folder.name == name and contents == site }
 }
 
 fn exit_code(totals: Totals) -> u8 {
@@ -34,27 +39,27 @@ fn report_unreadable(problem: Unreadable, edit totals: Totals) {
 }
 
 spec fn has_searched(path: Path) -> Bool {
-  any sites.find(top) returned _ { top.path == path }
-    or any sites.find(top) failed _ { top.path == path }
+  any sites.find(top, _) returned _ { top.path == path }
+    or any sites.find(top, _) failed _ { top.path == path }
 }
 
 spec fn has_failed_to_read() -> Bool { sites.find failed _ or Folder.read_site failed _ }
 
 spec fn has_read_a_change(chosen: [Crawler]) -> Bool {
-  any Folder.read_site(_) returned site { report.has_changed_verdict(site, chosen) }
+  any Folder.read_site(_, _) returned site { report.has_changed_verdict(site, chosen) }
 }
 
 spec fn has_read_a_mistake() -> Bool {
-  any Folder.read_site(_) returned site { report.has_proposed_warning(site) }
+  any Folder.read_site(_, _) returned site { report.has_proposed_warning(site) }
 }
 
 spec fn reads_every_site() -> Bool {
-  after sites.find(_) returned found {
+  after sites.find(_, _) returned found {
     every folder in found { Folder.read_site(folder) called }
   }
 }
 
-fn audit_folder(top: Folder, chosen: [Crawler], edit totals: Totals) {
+fn audit_folder(top: Folder, chosen: [Crawler], policy: List<Expectation>?, edit totals: Totals) {
   claim has_searched(top.path)
   claim reads_every_site()
   claim totals.unreadable >= old totals.unreadable
@@ -65,18 +70,32 @@ fn audit_folder(top: Folder, chosen: [Crawler], edit totals: Totals) {
   claim totals.proposed_warnings >= old totals.proposed_warnings
   claim (totals.proposed_warnings > old totals.proposed_warnings) == has_read_a_mistake()
 
-  found = sites.find(top) catch problem { return report_unreadable(problem, edit totals) }
+  found = sites.find(top, has_policy: policy is not none) catch problem {
+    return report_unreadable(problem, edit totals)
+  }
+
   for done, folder in found {
     // A site that can't be read doesn't stop the next from being tried.
     invariant every earlier in found[..done] { Folder.read_site(earlier) called }
 
-    site = folder.read_site() catch problem {
+    site = folder.read_site(policy) catch problem {
       report_unreadable(problem, edit totals)
       continue
     }
 
     report.audit(folder.name, site, chosen, edit totals)
   }
+}
+
+// Returns none if no file was given, which isn't the same as an empty one.
+fn read_policy(files: [cli.File]) -> List<Expectation>? {
+  if files.is_empty() { return none }
+  var policy = List<Expectation>()
+  for file in files {
+    policy.append(sites.read_expectations(Source { name: file.text(), is_own: false }, file.path()))
+  }
+
+  policy
 }
 
 // Returns the exit code.
@@ -92,6 +111,11 @@ fn audit_all(options: Options) -> u8 {
   }
 
   var totals = Totals {}
+  policy = read_policy(options.policy_files) catch problem {
+    report_unreadable(problem, edit totals)
+    return exit_code(totals)
+  }
+
   for folder in options.folders {
     invariant totals.unreadable >= 0,
       totals.opened >= 0,
@@ -103,7 +127,8 @@ fn audit_all(options: Options) -> u8 {
       (totals.opened + totals.closed > 0) == has_read_a_change(options.chosen),
       (totals.proposed_warnings > 0) == has_read_a_mistake()
 
-    audit_folder(Folder { name: folder.text(), path: folder.path() }, options.chosen, edit totals)
+    top = Folder { name: folder.text(), path: folder.path() }
+    audit_folder(top, options.chosen, policy, edit totals)
   }
 
   Console.print(totals.summary())

@@ -2,6 +2,7 @@
 
 import file_details
 import io
+import ./expectations { Expectation, Source }
 import ./lines { Line }
 import ./pages { Page }
 
@@ -11,7 +12,15 @@ pub table SiteFile | file_name: Str {
   page_list        | "pages.txt"
 }
 
-pub data Site { old_lines: List<Line>, proposed_lines: List<Line>, pages: List<Page> }
+// This one is optional, and doesn't make a folder a site.
+const own_expectations_file = "expect.txt"
+
+pub data Site {
+  old_lines: List<Line>,
+  proposed_lines: List<Line>,
+  pages: List<Page>,
+  expectations: List<Expectation>,  // those that all the sites share, and then its own
+}
 
 pub data Unreadable { message: Text }
 
@@ -61,24 +70,31 @@ spec fn was_no_other_site(entry: Path, site: Path) -> Bool {
 }
 
 // True if each of the folder's entries is among those found, or may be left out.
-spec fn has_every_site(found: [Folder], outer: Path, names: [Text]) -> Bool {
-  every name in names { accounts_for(found, outer, name, is_site(names)) }
+spec fn has_every_site(found: [Folder], outer: Path, names: [Text], has_policy: Bool) -> Bool {
+  every name in names { accounts_for(found, outer, name, is_site(names), has_policy) }
 }
 
-spec fn accounts_for(found: [Folder], outer: Path, name: Str, is_in_site: Bool) -> Bool {
+spec fn accounts_for(
+  found: [Folder],
+  outer: Path,
+  name: Str,
+  is_in_site: Bool,
+  has_policy: Bool,
+) -> Bool {
   entry = child_path(outer, name)
   name.starts_with(".")
     or is_found(found, entry)
     or was_plain_file(entry)
     or (is_site([name]) and was_unreachable(entry))
+    or (is_in_site and has_policy and name == "expect.txt" and was_unreachable(entry))
     or (is_in_site and was_no_other_site(entry, outer))
 }
 
 // True if each site that was listed, at any depth, was found, and was searched unless it's a link.
-spec fn has_every_listed_site(found: [Folder]) -> Bool {
+spec fn has_every_listed_site(found: [Folder], has_policy: Bool) -> Bool {
   after io.list_names(path) returned names {
     if is_site(names) and not is_found_unsearchable(found, path) {
-      is_found(found, path) and (was_link(path) or has_every_site(found, path, names))
+      is_found(found, path) and (was_link(path) or has_every_site(found, path, names, has_policy))
     }
   }
 }
@@ -95,6 +111,7 @@ fn sites_at(
   entry: Folder,
   outer: Folder,
   is_in_site: Bool,
+  has_policy: Bool,
   edit followed: Set<Link>,
 ) -> List<Folder> {
   target = io.stat(entry.path) else fail io.error(entry.path, :missing)
@@ -119,28 +136,34 @@ fn sites_at(
     if not is_new { return [entry] }
   }
 
-  [entry] + sites_in(entry, names, edit followed)
+  [entry] + sites_in(entry, names, has_policy, edit followed)
 }
 
-fn sites_in(outer: Folder, names: [Text], edit followed: Set<Link>) -> List<Folder> {
-  claim has_every_site(result, outer.path, names)
-  claim has_every_listed_site(result), has_every_unlisted_folder(result)
+fn sites_in(
+  outer: Folder,
+  names: [Text],
+  has_policy: Bool,
+  edit followed: Set<Link>,
+) -> List<Folder> {
+  claim has_every_site(result, outer.path, names, has_policy)
+  claim has_every_listed_site(result, has_policy), has_every_unlisted_folder(result)
 
   is_in_site = names.any(name => is_site_file(name))
   var found = List<Folder>()
   for done, name in names {
     invariant every earlier in names[..done] {
-      accounts_for(found, outer.path, earlier, is_in_site)
+      accounts_for(found, outer.path, earlier, is_in_site, has_policy)
     }
 
-    invariant has_every_listed_site(found), has_every_unlisted_folder(found)
+    invariant has_every_listed_site(found, has_policy), has_every_unlisted_folder(found)
 
     if name.starts_with(".") { continue }
     entry = outer.child(name)
 
     // What's wrong with a site's own file is reported when the site is read.
-    if is_site_file(name) and (io.stat(entry.path) catch _ { none })?.kind != :folder { continue }
-    inner = sites_at(entry, outer, is_in_site, edit followed) catch e {
+    is_read = is_site_file(name) or (is_in_site and has_policy and name == own_expectations_file)
+    if is_read and (io.stat(entry.path) catch _ { none })?.kind != :folder { continue }
+    inner = sites_at(entry, outer, is_in_site, has_policy, edit followed) catch e {
       [Folder { ..entry, search_error: e }]
     }
 
@@ -151,22 +174,22 @@ fn sites_in(outer: Folder, names: [Text], edit followed: Set<Link>) -> List<Fold
 }
 
 // Returns each site ahead of those inside it. What can't be searched may have been a site, so it's
-// kept, and reading it will say what's wrong.
-pub fn find(top: Folder) -> List<Folder> {
+// kept, and reading it will say what's wrong. With a policy, expect.txt is one of a site's files.
+pub fn find(top: Folder, has_policy: Bool = false) -> List<Folder> {
   claim if succeeds {
     result.size > 0 and any io.list_names(listed) returned names {
-      listed == top.path and has_every_site(result, top.path, names)
+      listed == top.path and has_every_site(result, top.path, names, has_policy)
     }
   }
 
   claim if succeeds {
-    has_every_listed_site(result) and has_every_unlisted_folder(result)
+    has_every_listed_site(result, has_policy) and has_every_unlisted_folder(result)
   }
 
   names = io.list_names(top.path) catch e { fail top.unsearchable(e) }
   var found = List<Folder>(), followed = Set<Link>()
   if names.any(name => is_site_file(name)) { found.push(top) }
-  found.append(sites_in(top, names, edit followed))
+  found.append(sites_in(top, names, has_policy, edit followed))
   if found.is_empty() {
     fail Unreadable {
       message: "{top.name}: no sites here. A site is a folder with old.txt, proposed.txt and pages.txt",
@@ -184,20 +207,40 @@ fn Folder.unreadable(self, file: SiteFile, reason: Str) -> Unreadable {
   Unreadable { message: "{@name.trim_suffix("/")}/{file.file_name}: {reason}" }
 }
 
-fn Folder.read_file(self, file: SiteFile) -> List<u8> {
-  bytes = io.read(child_path(@path, file.file_name)) catch e {
-    fail @unreadable(file, "{e.reason}")
-  }
+fn read_file(name: Str, path: Path) -> List<u8> {
+  bytes = io.read(path) catch e { fail Unreadable { message: "{name}: {e.reason}" } }
 
   // Such a file would seem to have no rules, and so to leave every page open.
   if bytes.has(0) {
-    fail @unreadable(file, "it's UTF-16 or binary, so save it as UTF-8")
+    fail Unreadable { message: "{name}: it's UTF-16 or binary, so save it as UTF-8" }
   }
 
   bytes
 }
 
-pub fn Folder.read_site(self) -> Site {
+fn Folder.read_file(self, file: SiteFile) -> List<u8> {
+  entry = @child(file.file_name)
+  read_file(entry.name, entry.path)
+}
+
+pub fn read_expectations(source: Source, path: Path) -> List<Expectation> {
+  bytes = read_file(source.name, path)
+  expectations.parse_list(bytes, source) catch bad_line {
+    fail Unreadable { message: "{source.name}: {bad_line.message()}" }
+  }
+}
+
+fn Folder.read_own_expectations(self) -> List<Expectation> {
+  entry = @child(own_expectations_file)
+
+  // Following a broken link would make it seem that the site has no such file.
+  seen = file_details.metadata(entry.path, follow: false) catch e { fail entry.unsearchable(e) }
+  if seen is none { return [] }
+  read_expectations(Source { name: entry.name, is_own: true }, entry.path)
+}
+
+// The policy is what the --expect files hold. If there's none, the site's own file isn't read.
+pub fn Folder.read_site(self, policy: List<Expectation>? = none) -> Site {
   claim if @search_error is not none { fails }
 
   // Each part comes from its own file, so one that can't be read is never taken to be empty.
@@ -228,5 +271,6 @@ pub fn Folder.read_site(self) -> Site {
     pages: pages.parse_list(@read_file(:page_list)) catch pages.Problem(problem) {
       fail @unreadable(:page_list, "{problem}")
     },
+    expectations: if policy is some(common) { common + @read_own_expectations() } else { [] },
   }
 }

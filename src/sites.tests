@@ -140,3 +140,14 @@ test "a link to a site is searched, unless it leads to the site that it's in" {
   expect reported().map(((name, _)) => name)
     == ["top", "top/a", "top/a/shop", "top/b", "top/b/shop", "top/c", "top/c/shop"]
 }
+
+test "a broken link named expect.txt is reported once, as its site's fault if that reads it" {
+  write_folder("top", :whole_site)
+  target = each("gone", "expect.txt", "../all/notes")
+  file_details.make_symlink(system.any_path(target), "top/expect.txt")
+  expect reported() == [("top", true), ("top/expect.txt", false)]
+
+  found = find(Folder { name: "top", path: "top" }, has_policy: true)
+  expect found.map(folder => folder.name) == ["top"]
+  expect found[0].read_site(policy: []) fails Unreadable { .. }
+}

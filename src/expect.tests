@@ -1,0 +1,104 @@
+// Runs the whole command with --expect.
+
+import server/scenarios { CommandResult, run_command, write_file }
+import ./main as program
+
+fn on_machine(scene: fn()) { scenarios.run(program.main, autostart: false, scene) }
+
+fn write_site(folder: Str, old_text: Str = "", proposed_text: Str = "", page_list: Str = "/\n") {
+  write_file("{folder}/old.txt", old_text)
+  write_file("{folder}/proposed.txt", proposed_text)
+  write_file("{folder}/pages.txt", page_list)
+}
+
+const hidden = "User-agent: *\nDisallow: /\n"
+
+table Fault | text: Str                                 | reason: Str {
+  bad_names | "closed GPTBot, CCBot /\n"                | "line 1: expected open or closed, "
+  bad_path  | "closed GPTBot /\nopen Googlebot shop/\n" | "line 2: a rule with this path would "
+  zero_byte | "# \u{0}"                                 | "it's UTF-16 or binary"
+  denied    | ""                                        | "access is denied"
+  folder    | ""                                        | "it's a folder"
+}
+
+fn Fault.write(self, path: Str) {
+  write_file(if self is :folder { "{path}/notes" } else { path }, @text)
+  if self is :denied {
+    scenarios.main_host().edit_disk(disk => disk.denied.push(path))
+  }
+}
+
+test "a FILE that can't be read, or has a bad line, stops the audit" with scenarios {
+  fault = each(Fault.all)
+  on_machine(() => {
+    write_site("s")
+    write_file("none.txt", "")
+    expect run_command("s --expect policy.txt") == CommandResult {
+      exit_code: 2,
+      stderr: "robots-audit: policy.txt: no such file or folder\n",
+    }
+
+    fault.write("policy.txt")
+    for options in ["--expect policy.txt", "--expect none.txt --expect policy.txt"] {
+      result = run_command("s {options}")
+      expect result.exit_code == 2 and result.stdout == ""
+      expect result.stderr.starts_with("robots-audit: policy.txt: {fault.reason}")
+    }
+  })
+}
+
+test "a fault in a site's own file makes just that site unreadable" with scenarios {
+  fault = each(Fault.all)
+  on_machine(() => {
+    write_file("none.txt", "")
+    write_site("clients/acme")
+    fault.write("clients/acme/expect.txt")
+    write_site("clients/bakery")
+    write_file("clients/bakery/expect.txt", "open * /$\n")
+    result = run_command("clients --expect none.txt")
+    expect result.exit_code == 2
+    expect result.stderr.starts_with("robots-audit: clients/acme/expect.txt: {fault.reason}")
+    expect result.stdout == """
+      clients/bakery (1 page)
+        no verdict changes
+
+      1 site audited: 0 verdicts changed (0 closed, 0 opened), 0 warnings in proposed files. 1 couldn't be read.
+
+      """
+  })
+}
+
+test "without --expect, no site's own file is read" with scenarios {
+  on_machine(() => {
+    write_site("clients/acme")
+    write_file("clients/acme/expect.txt", "nonsense\n")
+    write_site("clients/staging", hidden, hidden)
+    write_file("clients/staging/expect.txt", "closed * /\n")
+    expect run_command("clients") == CommandResult {
+      exit_code: 1,
+      stdout: """
+        clients/acme (1 page)
+          no verdict changes
+
+        clients/staging (1 page)
+          no verdict changes
+          warning: proposed.txt:2  Disallow: /
+            every listed page is closed to *
+
+        2 sites audited: 0 verdicts changed (0 closed, 0 opened), 1 warning in proposed files.
+
+        """,
+    }
+  })
+}
+
+test "an expect.txt doesn't make a folder a site" with scenarios {
+  on_machine(() => {
+    write_file("none.txt", "")
+    write_site("clients/acme")
+    write_file("clients/expect.txt", "nonsense\n")
+    write_file("clients/acme/notes/expect.txt", "nonsense\n")
+    result = run_command("clients --expect none.txt")
+    expect result.exit_code == 0 and result.stdout.contains("1 site audited")
+  })
+}
