@@ -63,6 +63,7 @@ test "a fault in a site's own file makes just that site unreadable" with scenari
         no verdict changes
 
       1 site audited: 0 verdicts changed (0 closed, 0 opened), 0 warnings in proposed files. 1 couldn't be read.
+      Expected changes: 0. Other changes: 0. Unmet expectations: 0.
 
       """
   })
@@ -100,5 +101,29 @@ test "an expect.txt doesn't make a folder a site" with scenarios {
     write_file("clients/acme/notes/expect.txt", "nonsense\n")
     result = run_command("clients --expect none.txt")
     expect result.exit_code == 0 and result.stdout.contains("1 site audited")
+  })
+}
+
+const admin_closed = "User-agent: *\nDisallow: /admin/\n"
+
+test "an expected change is counted, and an expectation's crawlers are compared" with scenarios {
+  on_machine(() => {
+    write_file("policy.txt", "closed GPTBot /admin/\nopen Zbot,ABOT /unlisted\n")
+    write_site("s", "", "User-agent: Abot\n{admin_closed}", "/\n/admin/orders\n")
+    write_file("s/expect.txt", "open zbot /$\n")
+    result = run_command("s --expect policy.txt")
+    expect result.exit_code == 1
+    expect result.stdout.lines().filter(line => not line.starts_with("    ")) == [
+      "s (2 pages)",
+      "  Abot (now named, so it follows only the groups that name it)",
+      "  Zbot",
+      "  * (every crawler that neither file names)",
+      "  1 verdict changed as expected",
+      "",
+      "1 site audited: 4 verdicts changed (4 closed, 0 opened), 0 warnings in proposed files.",
+      "Expected changes: 1. Other changes: 3. Unmet expectations: 0.",
+    ]
+
+    expect run_command("s --expect policy.txt --crawler gptbot").exit_code == 0
   })
 }

@@ -53,3 +53,14 @@ pub fn parse_list(file: [u8], source: Source) -> List<Expectation> {
 }
 
 pub fn Expectation.place(self) -> Text { "{@source.name}:{@line_number}" }
+
+pub fn named_crawlers(all: [Expectation]) -> List<Crawler> { all.flat_map(line => line.crawlers) }
+
+pub fn for_crawler(all: [Expectation], crawler: Crawler) -> List<Expectation> {
+  all.filter(line => line.crawlers.any(named => named.is_general() or named.key == crawler.key))
+}
+
+// Takes one crawler's lines. The last that matches decides, whatever its length.
+pub fn for_page(applying: [Expectation], path: [u8]) -> read Expectation? {
+  applying.last_where(line => line.pattern.matches(path))
+}

@@ -43,3 +43,17 @@ test "a path is bad exactly when a rule with it gets a warning" {
 
   expect mistake is none
 }
+
+fn deciding_line(file: Str, name: Str, path: Str) -> Int? {
+  crawler = Crawler.read(name) else panic("the test gives a name")
+  applying = for_crawler(parse_policy(file), crawler)
+  for_page(applying, path)?.line_number
+}
+
+test "the last line that covers the page and the crawler decides, whatever its length" {
+  file = "open a /shop/hats\nclosed * /shop\nopen b,C /*s$"
+  expect deciding_line(file, each("a", "*", "bb"), "/shop/hats") == 2
+  expect deciding_line(file, each("B", "c"), "/shop/hats") == 3
+  expect deciding_line(file, "b", "/shop") == 2
+  expect deciding_line(file, each("a", "b", "*"), "/") is none
+}

@@ -30,7 +30,7 @@ claim before report.audit(name, site, _, _) {
 
 fn exit_code(totals: Totals) -> u8 {
   if totals.unreadable > 0 { return 2 }
-  if totals.opened > 0 or totals.closed > 0 or totals.proposed_warnings > 0 { 1 } else { 0 }
+  if totals.other_changes > 0 or totals.proposed_warnings > 0 { 1 } else { 0 }
 }
 
 fn report_unreadable(problem: Unreadable, edit totals: Totals) {
@@ -132,6 +132,7 @@ fn audit_all(options: Options) -> u8 {
   }
 
   Console.print(totals.summary())
+  if policy is not none { Console.print(totals.expectations_summary()) }
   if Stdout.flush() is :failed(reason) {
     return io.report(2, "robots-audit: the report is incomplete: {reason}")
   }

@@ -3,6 +3,7 @@
 import printf
 import ./changes { Cause, Change }
 import ./crawlers { Crawler }
+import ./expectations { Expectation }
 import ./lines { Line }
 import ./pages { Page }
 import ./robots { Robots }
@@ -17,6 +18,9 @@ pub data Totals {
   opened: Int = 0,
   closed: Int = 0,
   proposed_warnings: Int = 0,
+  expected_changes: Int = 0,
+  other_changes: Int = 0,
+  unmet: Int = 0,
 }
 
 pub fn Totals.summary(self) -> Text {
@@ -28,6 +32,13 @@ pub fn Totals.summary(self) -> Text {
     summary.add(" {@unreadable.with_commas()} couldn't be read.")
   }
 
+  summary
+}
+
+pub fn Totals.expectations_summary(self) -> Text {
+  var summary = "Expected changes: {@expected_changes.with_commas()}. "
+  summary.add("Other changes: {@other_changes.with_commas()}. ")
+  summary.add("Unmet expectations: {@unmet.with_commas()}.")
   summary
 }
 
@@ -56,7 +67,7 @@ fn Version.print_warnings(self, found: [Warning]) {
   }
 }
 
-type Edit { before: Version, after: Version }
+type Edit { before: Version, after: Version, expectations: List<Expectation> }
 
 fn Edit.new(site: Site) -> Edit {
   claim result.before.robots == Robots.parse(site.old_lines)
@@ -65,6 +76,7 @@ fn Edit.new(site: Site) -> Edit {
   Edit {
     before: Version { file: :old_robots, robots: Robots.parse(site.old_lines) },
     after: Version { file: :proposed_robots, robots: Robots.parse(site.proposed_lines) },
+    expectations: site.expectations,
   }
 }
 
@@ -78,7 +90,7 @@ spec fn Edit.treats_alike(self, key: Str, other_key: Str) -> Bool {
     and @after.robots.rules_for_key(key) == @after.robots.rules_for_key(other_key)
 }
 
-// Every crawler that either version names, and then all the others as one.
+// Every crawler that either version or an expectation names, and then all the others as one.
 fn Edit.crawlers(self) -> List<Crawler> {
   // Every crawler there could be is listed, or else neither version names it and `*` has its rules.
   claim every crawler: Crawler {
@@ -92,9 +104,10 @@ fn Edit.crawlers(self) -> List<Crawler> {
   claim crawlers.has_no_repeats(result)
   claim every crawler in result { crawler.key == "*" or @names(crawler) }
 
-  named = (@before.robots.named_crawlers() + @after.robots.named_crawlers()).filter(
-    crawler => not crawler.is_general()
-  )
+  written = @before.robots.named_crawlers()
+    + @after.robots.named_crawlers()
+    + expectations.named_crawlers(@expectations)
+  named = written.filter(crawler => not crawler.is_general())
   listed = crawlers.without_repeats(named).sorted_by(crawler => crawler.key) + [crawlers.general]
   prove every crawler: Crawler {
     if crawler.key != "*" and @names(crawler) {
@@ -156,7 +169,12 @@ spec fn Edit.affects(self, key: Str, listed: [Page]) -> Bool {
   any page in listed { @before.closes(key, page) != @after.closes(key, page) }
 }
 
-// Prints and counts one crawler's changes, and returns true if there are any.
+fn is_expected(change: Change, applying: [Expectation]) -> Bool {
+  expectations.for_page(applying, change.page.path)?.verdict == verdict(change.after)
+}
+
+// Counts one crawler's changes, prints those that weren't expected, and returns true if there are
+// any.
 fn Edit.compare(self, crawler: Crawler, listed: [Page], edit totals: Totals) -> Bool {
   claim result == @affects(crawler.key, listed)
   claim totals.opened
@@ -171,12 +189,15 @@ fn Edit.compare(self, crawler: Crawler, listed: [Page], edit totals: Totals) -> 
   old_rules = @before.robots.rules_for(crawler)
   proposed_rules = @after.robots.rules_for(crawler)
   found = changes.find(old_rules, proposed_rules, listed)
-  if found.is_empty() { return false }
+  applying = expectations.for_crawler(@expectations, crawler)
+  unexpected = found.filter(change => not is_expected(change, applying))
+  if unexpected.size > 0 { @print_changes(crawler, unexpected) }
 
-  @print_changes(crawler, found)
   totals.opened += found.count(change => verdict(change.after) is :open)
   totals.closed += found.count(change => verdict(change.after) is :closed)
-  true
+  totals.expected_changes += found.size - unexpected.size
+  totals.other_changes += unexpected.size
+  found.size > 0
 }
 
 // True if a page's verdict changes for a chosen crawler, or for any crawler at all if none is
@@ -218,6 +239,7 @@ pub fn audit(name: Str, site: Site, chosen: [Crawler], edit totals: Totals) {
   proposal = Edit(site)
   print(0, "{name} ({site.pages.size.with_noun("page", "pages")})")
   var has_changes = false
+  expected_elsewhere = totals.expected_changes
   compared = if chosen.is_empty() { proposal.crawlers() } else { crawlers.without_repeats(chosen) }
   prove has_changed_verdict(site, chosen)
     == any crawler in compared { proposal.affects(crawler.key, site.pages) }
@@ -235,6 +257,10 @@ pub fn audit(name: Str, site: Site, chosen: [Crawler], edit totals: Totals) {
   }
 
   if not has_changes { print(1, "no verdict changes") }
+  expected = totals.expected_changes - expected_elsewhere
+  if expected > 0 {
+    print(1, "{expected.with_noun("verdict", "verdicts")} changed as expected")
+  }
 
   // The old file's mistakes help to explain its verdicts, but only the proposal's need mending.
   proposal.before.print_warnings(warnings.find(site.old_lines))
