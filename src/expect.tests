@@ -127,3 +127,73 @@ test "an expected change is counted, and an expectation's crawlers are compared"
     expect run_command("s --expect policy.txt --crawler gptbot").exit_code == 0
   })
 }
+
+test "* covers a crawler with its own group, whose unmet pages follow its changes" with scenarios {
+  on_machine(() => {
+    write_file("policy.txt", "closed * /admin/\nCLOSED\tgooglebot  /café/*.pdf$  # the menus\r\n")
+    write_site(
+      "s",
+      admin_closed,
+      "{admin_closed}\nUser-agent: Googlebot\nDisallow: /*.pdf$\n",
+      "/\n/admin/orders\n/caf%C3%A9/menu.pdf\n/brochure.pdf\n",
+    )
+    expect run_command("s --expect policy.txt") == CommandResult {
+      exit_code: 1,
+      stdout: """
+        s (4 pages)
+          Googlebot (now named, so it follows only the groups that name it)
+            OPENS 1 page because old.txt:2 no longer applies
+              was: old.txt:2  Disallow: /admin/  (under User-agent: *, line 1)
+              now: no rule matches
+                /admin/orders
+            CLOSES 1 page because proposed.txt:5 now applies
+              was: no rule matches
+              now: proposed.txt:5  Disallow: /*.pdf$  (under User-agent: Googlebot, line 4)
+                /brochure.pdf
+            UNMET: 1 page should be closed, by policy.txt:1
+              now: no rule matches
+                /admin/orders
+          1 verdict changed as expected
+
+        1 site audited: 3 verdicts changed (2 closed, 1 opened), 0 warnings in proposed files.
+        Expected changes: 1. Other changes: 2. Unmet expectations: 1.
+
+        """,
+    }
+  })
+}
+
+test "the FILEs are taken in order, and then a site's own, for that site alone" with scenarios {
+  on_machine(() => {
+    write_file("standing.txt", "open Bingbot /sale/hats\nclosed GPTBot /\n")
+    write_file("rollout.txt", "closed * /sale/\n")
+    for folder in ["s", "s/outlet"] {
+      write_site(folder, "", "User-agent: *\nDisallow: /sale/\n", "/\n/sale/hats\n/sale/caps\n")
+    }
+
+    write_file("s/expect.txt", "open * /*caps\n")
+    result = run_command("s --expect standing.txt --expect rollout.txt --crawler Bingbot")
+    expect result == CommandResult {
+      exit_code: 1,
+      stdout: """
+        s (3 pages)
+          Bingbot
+            CLOSES 1 page because proposed.txt:2 now applies
+              was: no rule matches
+              now: proposed.txt:2  Disallow: /sale/  (under User-agent: *, line 1)
+                /sale/caps
+            UNMET: 1 page should be open, by s/expect.txt:1
+              now: proposed.txt:2  Disallow: /sale/  (under User-agent: *, line 1)
+                /sale/caps
+          1 verdict changed as expected
+
+        s/outlet (3 pages)
+          2 verdicts changed as expected
+
+        2 sites audited: 4 verdicts changed (4 closed, 0 opened), 0 warnings in proposed files.
+        Expected changes: 3. Other changes: 1. Unmet expectations: 1.
+
+        """,
+    }
+  })
+}

@@ -2,8 +2,9 @@
 
 import ./crawlers { Crawler }
 import ./lines { Line }
+import ./pages { Page }
 import ./patterns { Pattern }
-import ./rules { Verdict }
+import ./rules { Rule, Verdict, deciding_rule }
 import ./warnings { Mistake }
 
 pub data Expectation {
@@ -63,4 +64,20 @@ pub fn for_crawler(all: [Expectation], crawler: Crawler) -> List<Expectation> {
 // Takes one crawler's lines. The last that matches decides, whatever its length.
 pub fn for_page(applying: [Expectation], path: [u8]) -> read Expectation? {
   applying.last_where(line => line.pattern.matches(path))
+}
+
+// A page whose proposed verdict contradicts its expectation, and the rule that decides it.
+pub data Unmet { page: read Page, expectation: read Expectation, deciding: read Rule? }
+
+pub fn find_unmet(applying: [Expectation], proposed_rules: [Rule], listed: [Page]) -> List<Unmet> {
+  var found = List<Unmet>()
+  for page in listed {
+    expectation = for_page(applying, page.path) else continue
+    deciding = deciding_rule(proposed_rules, page.path)
+    if rules.verdict(deciding) != expectation.verdict {
+      found.push(Unmet { page, expectation, deciding })
+    }
+  }
+
+  found
 }

@@ -30,7 +30,7 @@ claim before report.audit(name, site, _, _) {
 
 fn exit_code(totals: Totals) -> u8 {
   if totals.unreadable > 0 { return 2 }
-  if totals.other_changes > 0 or totals.proposed_warnings > 0 { 1 } else { 0 }
+  if totals.other_changes > 0 or totals.unmet > 0 or totals.proposed_warnings > 0 { 1 } else { 0 }
 }
 
 fn report_unreadable(problem: Unreadable, edit totals: Totals) {

@@ -3,7 +3,7 @@
 import printf
 import ./changes { Cause, Change }
 import ./crawlers { Crawler }
-import ./expectations { Expectation }
+import ./expectations { Expectation, Unmet }
 import ./lines { Line }
 import ./pages { Page }
 import ./robots { Robots }
@@ -154,9 +154,25 @@ fn Edit.print_changes(self, crawler: Crawler, found: [Change]) {
     by_reason.get_or_insert(reason, []).push(index)
   }
 
-  print(1, @heading(crawler))
   for _, indexes in by_reason {
     @print_reason(crawler, found[indexes[0]], indexes.size)
+    for index in indexes { print(4, found[index].page.listed) }
+  }
+}
+
+// Pages are listed together if they have the same expectation, and the same rule decides them.
+fn Edit.print_unmet(self, crawler: Crawler, found: [Unmet]) {
+  var by_reason = Map<(Text, Int?), List<Size>>()
+  for index, unmet in found {
+    reason = (unmet.expectation.place(), unmet.deciding?.line.number)
+    by_reason.get_or_insert(reason, []).push(index)
+  }
+
+  for (place, _), indexes in by_reason {
+    first = found[indexes[0]]
+    page_count = indexes.size.with_noun("page", "pages")
+    print(2, "UNMET: {page_count} should be {first.expectation.verdict.name}, by {place}")
+    print(3, "now: {@after.explain(first.deciding, crawler)}")
     for index in indexes { print(4, found[index].page.listed) }
   }
 }
@@ -173,8 +189,8 @@ fn is_expected(change: Change, applying: [Expectation]) -> Bool {
   expectations.for_page(applying, change.page.path)?.verdict == verdict(change.after)
 }
 
-// Counts one crawler's changes, prints those that weren't expected, and returns true if there are
-// any.
+// Counts one crawler's changes, and prints what departs from its expectations. Returns true if a
+// verdict changes.
 fn Edit.compare(self, crawler: Crawler, listed: [Page], edit totals: Totals) -> Bool {
   claim result == @affects(crawler.key, listed)
   claim totals.opened
@@ -191,12 +207,16 @@ fn Edit.compare(self, crawler: Crawler, listed: [Page], edit totals: Totals) -> 
   found = changes.find(old_rules, proposed_rules, listed)
   applying = expectations.for_crawler(@expectations, crawler)
   unexpected = found.filter(change => not is_expected(change, applying))
-  if unexpected.size > 0 { @print_changes(crawler, unexpected) }
+  unmet = expectations.find_unmet(applying, proposed_rules, listed)
+  if unexpected.size > 0 or unmet.size > 0 { print(1, @heading(crawler)) }
+  @print_changes(crawler, unexpected)
+  @print_unmet(crawler, unmet)
 
   totals.opened += found.count(change => verdict(change.after) is :open)
   totals.closed += found.count(change => verdict(change.after) is :closed)
   totals.expected_changes += found.size - unexpected.size
   totals.other_changes += unexpected.size
+  totals.unmet += unmet.size
   found.size > 0
 }
 
