@@ -197,3 +197,56 @@ test "the FILEs are taken in order, and then a site's own, for that site alone" 
     }
   })
 }
+
+test "a leftover rule and a mistyped expectation are unmet, though nothing changes" with scenarios {
+  leftover = "User-agent: *\nDisallow: /shop\n"
+  on_machine(() => {
+    write_file("policy.txt", "closed GPTBot /\nopen Googlebot /shop/\nclosed * /wp-admin/\n")
+    write_site("s", leftover, "{leftover}Disalow: /tmp\n", "/\n/shop/hats\n/shop/caps\n")
+    write_file("s/expect.txt", "\nopen googlebot /prodcuts/\n")
+    expect run_command("s --expect policy.txt") == CommandResult {
+      exit_code: 1,
+      stdout: """
+        s (3 pages)
+          Googlebot
+            UNMET: 2 pages should be open, by policy.txt:2
+              now: proposed.txt:2  Disallow: /shop  (under User-agent: *, line 1)
+                /shop/hats
+                /shop/caps
+          GPTBot
+            UNMET: 1 page should be closed, by policy.txt:1
+              now: no rule matches
+                /
+          no verdict changes
+          warning: proposed.txt:3  Disalow: /tmp
+            misspelled field, so the line is ignored. Did you mean Disallow?
+          UNMET: s/expect.txt:2 matches no listed page
+
+        1 site audited: 0 verdicts changed (0 closed, 0 opened), 1 warning in proposed files.
+        Expected changes: 0. Other changes: 0. Unmet expectations: 4.
+
+        """,
+    }
+  })
+}
+
+test "each own line that matches no page counts once, whatever --crawler says" with scenarios {
+  on_machine(() => {
+    write_file("none.txt", "")
+    write_site("s")
+    write_file("s/expect.txt", "open a,b /z\nclosed a /\nopen * /\nclosed * /a\n")
+    expect run_command("s/ --expect none.txt" + each("", " -c other")) == CommandResult {
+      exit_code: 1,
+      stdout: """
+        s/ (1 page)
+          no verdict changes
+          UNMET: s/expect.txt:1 matches no listed page
+          UNMET: s/expect.txt:4 matches no listed page
+
+        1 site audited: 0 verdicts changed (0 closed, 0 opened), 0 warnings in proposed files.
+        Expected changes: 0. Other changes: 0. Unmet expectations: 2.
+
+        """,
+    }
+  })
+}

@@ -81,3 +81,8 @@ pub fn find_unmet(applying: [Expectation], proposed_rules: [Rule], listed: [Page
 
   found
 }
+
+// A site's own lines that match no page. A shared line may be meant for another site.
+pub fn find_unmatched(all: [Expectation], listed: [Page]) -> List<Expectation> {
+  all.filter(line => line.source.is_own and not listed.any(page => line.pattern.matches(page.path)))
+}

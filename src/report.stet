@@ -287,7 +287,11 @@ pub fn audit(name: Str, site: Site, chosen: [Crawler], edit totals: Totals) {
   proposed_warnings = warnings.find(site.proposed_lines)
     + warnings.find_hidden_site(proposal.after.robots, site.pages)
   proposal.after.print_warnings(proposed_warnings)
+  unmatched = expectations.find_unmatched(site.expectations, site.pages)
+  for line in unmatched { print(1, "UNMET: {line.place()} matches no listed page") }
+
   print(0, "")
+  totals.unmet += unmatched.size
   totals.proposed_warnings += proposed_warnings.size
   totals.audited_sites += 1
 }
