@@ -250,3 +250,53 @@ test "each own line that matches no page counts once, whatever --crawler says" w
     }
   })
 }
+
+test "a rollout that goes as expected, beside a staging site, exits with 0" with scenarios {
+  on_machine(() => {
+    write_file(
+      "policy.txt",
+      "# This month's rollout\nclosed GPTBot,CCBot /\nopen Googlebot /shop/\n",
+    )
+    write_site(
+      "clients/acme",
+      admin_closed,
+      "{admin_closed}\nUser-agent: GPTBot\nUser-agent: CCBot\nDisallow: /\n",
+      "/\n/shop/hats\n/admin/orders\n",
+    )
+    write_site("clients/staging", hidden, hidden, "/\n/shop/hats\n")
+    write_file("clients/staging/expect.txt", "closed * /\n")
+    expect run_command("clients --expect policy.txt") == CommandResult {
+      stdout: """
+        clients/acme (3 pages)
+          4 verdicts changed as expected
+
+        clients/staging (2 pages)
+          no verdict changes
+
+        2 sites audited: 4 verdicts changed (4 closed, 0 opened), 0 warnings in proposed files.
+        Expected changes: 4. Other changes: 0. Unmet expectations: 0.
+
+        """,
+    }
+  })
+}
+
+test "a hidden site is still warned of if only some pages are expected closed" with scenarios {
+  on_machine(() => {
+    write_file("policy.txt", "closed * /admin/\nclosed GPTBot /\n")
+    write_site("s", hidden, hidden, "/\n/admin/orders\n")
+    expect run_command("s --expect policy.txt") == CommandResult {
+      exit_code: 1,
+      stdout: """
+        s (2 pages)
+          no verdict changes
+          warning: proposed.txt:2  Disallow: /
+            every listed page is closed to *
+
+        1 site audited: 0 verdicts changed (0 closed, 0 opened), 1 warning in proposed files.
+        Expected changes: 0. Other changes: 0. Unmet expectations: 0.
+
+        """,
+    }
+  })
+}

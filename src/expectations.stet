@@ -86,3 +86,8 @@ pub fn find_unmet(applying: [Expectation], proposed_rules: [Rule], listed: [Page
 pub fn find_unmatched(all: [Expectation], listed: [Page]) -> List<Expectation> {
   all.filter(line => line.source.is_own and not listed.any(page => line.pattern.matches(page.path)))
 }
+
+pub fn expects_all_closed(all: [Expectation], crawler: Crawler, listed: [Page]) -> Bool {
+  applying = for_crawler(all, crawler)
+  listed.all(page => for_page(applying, page.path)?.verdict == :closed)
+}

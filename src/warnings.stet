@@ -2,6 +2,7 @@
 
 import ./crawlers { Crawler }
 import ./escapes
+import ./expectations { Expectation, expects_all_closed }
 import ./lines { Field, Line }
 import ./pages { Page }
 import ./robots { Robots }
@@ -261,9 +262,10 @@ const search_engine_keys: List<Text> = ["googlebot", "bingbot", "*"]
 
 // A leftover `Disallow: /` that's in both versions changes no verdict, so it needs a warning of its
 // own. Other crawlers are left out, since they're often shut out on purpose.
-pub fn find_hidden_site(file: Robots, listed: [Page]) -> List<Warning> {
+pub fn find_hidden_site(file: Robots, listed: [Page], expected: [Expectation]) -> List<Warning> {
   crawlers.without_repeats(file.named_crawlers()).filter_map(crawler => {
     if not search_engine_keys.has(crawler.key) { return none }
+    if expects_all_closed(expected, crawler, listed) { return none }
     rule = try hiding_rule(file.rules_for(crawler), listed)
     Warning { line: rule.line, mistake: :hides_site(crawler.name) }
   })

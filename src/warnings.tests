@@ -246,8 +246,10 @@ test "a rule before any group is reported" {
   expect mistakes("Disallow: /\nUser-agent: *\nAllow: /") == [(1, :rule_without_group)]
 }
 
-fn hidden(file: Str) -> List<(Int, Mistake)> {
-  find_hidden_site(Robots.parse(lines.split(file)), pages.parse_list("/\n/a"))
+fn hidden(file: Str, policy: Str = "") -> List<(Int, Mistake)> {
+  expected =
+    expectations.parse_list(policy, expectations.Source { name: "policy.txt", is_own: false })
+  find_hidden_site(Robots.parse(lines.split(file)), pages.parse_list("/\n/a"), expected)
     .map(warning => (warning.line.number, warning.mistake))
 }
 
@@ -260,4 +262,12 @@ test "a site that's wholly closed to a search engine is reported" {
 
 test "the line that hides a site is named, and not one that only closes the first page" {
   expect hidden("User-agent: *\nDisallow: /$\nDisallow: /") == [(3, :hides_site("*"))]
+}
+
+test "a hidden site gets no warning if every page is expected closed to that crawler" {
+  file = "User-agent: Googlebot\nUser-agent: *\nDisallow: /"
+  expect hidden(file, each("closed * /", "closed * /$\nclosed * /a")) == []
+  expect hidden(file, "closed googlebot /") == [(3, :hides_site("*"))]
+  expect hidden(file, "closed * /\nopen Googlebot /a") == [(3, :hides_site("Googlebot"))]
+  expect hidden(file, each("closed * /a", "open * /")) == hidden(file)
 }
