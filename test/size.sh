@@ -27,3 +27,22 @@ test "$code" = 1
 test "$(grep -c '^ */section-7/product-' out)" = 80000
 test "$(tail -n 1 out)" = \
   '80 sites audited: 80,000 verdicts changed (80,000 closed, 0 opened), 0 warnings in proposed files.'
+
+# The same edit, with 25 more crawlers shut out, and an expectation for every page and crawler.
+shut_out=$(seq 25 | sed 's/^/ai/')
+printf 'open * /\nclosed * /section-7/\nclosed %s /\n' "$(echo "$shut_out" | paste -sd, -)" > policy.txt
+for site in sites/*; do
+  { printf 'User-agent: %s\n' $shut_out; echo 'Disallow: /'; } >> "$site/proposed.txt"
+done
+printf 'User-agent: bot3\nDisallow: /section-1/product-1$\n' >> sites/40/proposed.txt
+
+start=$(date +%s)
+code=0
+"$PROGRAM" sites --expect policy.txt > out || code=$?
+echo "with expectations, they took $(( $(date +%s) - start )) s"
+
+test "$code" = 1
+test "$(grep '^ */' out)" = '        /section-1/product-1
+        /section-1/product-1'
+test "$(grep -c '^  251,000 verdicts changed as expected$' out)" = 80
+test "$(tail -n 1 out)" = 'Expected changes: 20,080,000. Other changes: 1. Unmet expectations: 1.'
