@@ -60,8 +60,9 @@ pub spec fn Pattern.describes(self, path: [u8]) -> Bool {
 }
 
 // Takes a normalized path. The earliest place for a piece leaves the most room for the rest, so
-// there's no need to backtrack, and many wildcards can't make this slow.
-pub fn Pattern.matches(self, path: [u8]) -> Bool {
+// there's no need to backtrack, and many wildcards can't make this slow. Most of an audit is spent
+// here, and it takes a fifth longer if this isn't inlined.
+pub inline fn Pattern.matches(self, path: [u8]) -> Bool {
   claim result == @describes(path)
 
   if not path.starts_with(@prefix) { return false }
