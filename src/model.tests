@@ -33,10 +33,13 @@ fn Bot.spell(self, is_upper: Bool) -> Text {
   if is_upper { @written.upper_ascii() } else { @written }
 }
 
+fn ModelRule.path(self) -> Text {
+  spell(@letters, @is_escaped) + if @is_anchored { "$" } else { "" }
+}
+
 fn ModelRule.text(self) -> Text {
   field = if @allows { "Allow" } else { "Disallow" }
-  anchor = if @is_anchored { "$" } else { "" }
-  "{field}: {spell(@letters, @is_escaped)}{anchor}"
+  "{field}: {@path()}"
 }
 
 fn ModelRule.respelled(self) -> ModelRule { ModelRule { ..self, is_escaped: not @is_escaped } }
@@ -151,16 +154,90 @@ fn reason_for(old_rules: [Followed], proposed_rules: [Followed], page: [Letter])
 }
 
 data ModelPage { letters: Letters, is_escaped: Bool }
-data ModelSite { before: List<Entry>, after: List<Entry>, pages: List<ModelPage> }
+data Name { bot: Bot, is_upper: Bool }
+type Names = List<Name> where 1 <= it.size <= 2
+data ModelExpectation { names: Names, rule: ModelRule }
 
-fn ModelSite.changes(self, bot: Bot) -> Map<Reason, List<Text>> {
+fn ModelExpectation.verdict(self) -> Text {
+  if @rule.allows { "open" } else { "closed" }
+}
+
+fn ModelExpectation.text(self) -> Text {
+  names = @names.map(name => name.bot.spell(name.is_upper)).join(",")
+
+  // An expectation is refused if a % begins no escape.
+  rule = ModelRule { ..@rule, is_escaped: @rule.is_escaped or @rule.letters.has(:percent) }
+  "{@verdict()} {names} {rule.path()}"
+}
+
+fn ModelExpectation.matches(self, page: ModelPage) -> Bool {
+  matches(@rule.letters, page.letters, @rule.is_anchored)
+}
+
+data Placed { line: ModelExpectation, place: Text }
+
+data ModelSite {
+  before: List<Entry>,
+  after: List<Entry>,
+  pages: List<ModelPage>,
+  expectations: List<Placed> = [],
+}
+
+fn ModelSite.distinct_pages(self) -> List<ModelPage> {
+  var distinct = List<ModelPage>()
+  for page in @pages {
+    if distinct.all(earlier => earlier.letters != page.letters) { distinct.push(page) }
+  }
+
+  distinct
+}
+
+fn ModelSite.expectation(self, bot: Bot, page: ModelPage) -> Placed? {
+  var latest: Placed? = none
+  for placed in @expectations {
+    covers_bot = placed.line.names.any(name => name.bot == bot or name.bot is :general)
+    if covers_bot and placed.line.matches(page) { latest = placed }
+  }
+
+  latest
+}
+
+// The pages under each pair of lines that the report prints.
+fn ModelSite.unmet(self, bot: Bot) -> Map<(Text, Text), List<Text>> {
+  proposed_rules = followed_rules("proposed.txt", @after, bot)
+  var unmet = Map<(Text, Text), List<Text>>()
+  for page in @distinct_pages() {
+    Placed { line, place } = @expectation(bot, page) else continue
+    if line.rule.allows == allows(proposed_rules, page.letters) { continue }
+    reason = ("{line.verdict()}, by {place}", explain(judge(proposed_rules, page.letters)))
+    unmet.get_or_insert(reason, []).push(spell(page.letters, page.is_escaped))
+  }
+
+  unmet
+}
+
+data Report {
+  lines: List<Text> = [],
+  opened: Int = 0,
+  closed: Int = 0,
+  expected: Int = 0,
+  unmet: Int = 0,
+}
+
+// Counts every change, and returns those to list.
+fn ModelSite.changes(self, bot: Bot, edit report: Report) -> Map<Reason, List<Text>> {
   old_rules = followed_rules("old.txt", @before, bot)
   proposed_rules = followed_rules("proposed.txt", @after, bot)
   var changes = Map<Reason, List<Text>>()
-  for index, page in @pages {
-    if @pages[..index].any(earlier => earlier.letters == page.letters) { continue }
+  for page in @distinct_pages() {
     reason = reason_for(old_rules, proposed_rules, page.letters) else continue
-    changes.get_or_insert(reason, []).push(spell(page.letters, page.is_escaped))
+    is_open = reason.effect == "OPENS"
+    if is_open { report.opened += 1 } else { report.closed += 1 }
+    if @expectation(bot, page)?.line.rule.allows == is_open {
+      report.expected += 1
+    } else {
+      changes.get_or_insert(reason, []).push(spell(page.letters, page.is_escaped))
+    }
   }
 
   changes
@@ -173,6 +250,9 @@ fn ModelSite.compared(self, chosen: [Bot]) -> Map<Bot, Text> {
   if not chosen.is_empty() { return names }
 
   for bot in [Bot.ant, :anteater] {
+    written =
+      @expectations.flat_map(placed => placed.line.names).first_where(name => name.bot == bot)
+    if written is some(name) { names[bot] = bot.spell(name.is_upper) }
     if name_in(@before + @after, bot) is some(name) { names[bot] = name }
   }
 
@@ -189,13 +269,12 @@ fn ModelSite.remark(self, bot: Bot) -> Text {
   }
 }
 
-data Report { lines: List<Text> = [], opened: Int = 0, closed: Int = 0 }
-
 fn ModelSite.expected_report(self, chosen: [Bot]) -> Report {
   var report = Report {}
   for bot, name in @compared(chosen) {
-    changes = @changes(bot)
-    if changes.size > 0 { report.lines.push("  {name}{@remark(bot)}") }
+    changes = @changes(bot, edit report)
+    unmet = @unmet(bot)
+    if changes.size + unmet.size > 0 { report.lines.push("  {name}{@remark(bot)}") }
     for reason, pages in changes {
       report.lines.push(
         "    {reason.effect} {pages.size.with_noun("page", "pages")} because {reason.cause}"
@@ -203,29 +282,49 @@ fn ModelSite.expected_report(self, chosen: [Bot]) -> Report {
       report.lines.push("      was: {reason.was}")
       report.lines.push("      now: {reason.now}")
       for page in pages { report.lines.push("        {page}") }
-      if reason.effect == "OPENS" {
-        report.opened += pages.size
-      } else {
-        report.closed += pages.size
-      }
+    }
+
+    for (wanted, now), pages in unmet {
+      report.lines.push("    UNMET: {pages.size.with_noun("page", "pages")} should be {wanted}")
+      report.lines.push("      now: {now}")
+      for page in pages { report.lines.push("        {page}") }
+      report.unmet += pages.size
     }
   }
 
-  if report.lines.is_empty() { report.lines.push("  no verdict changes") }
+  if report.opened + report.closed == 0 { report.lines.push("  no verdict changes") }
+  if report.expected > 0 {
+    report.lines.push("  {report.expected.with_noun("verdict", "verdicts")} changed as expected")
+  }
+
   report
 }
 
-// Checks all that's printed about the changes, and the exit code. The model has no warnings.
-fn ModelSite.check(self, chosen: [Bot]) {
-  result = run_command("a" + chosen.map(bot => " -c '{bot.written}'").join(""))
+// Checks all that's printed but the warnings, which the model doesn't have, and the exit code.
+fn ModelSite.check(self, chosen: [Bot], options: Str = "") {
+  result = run_command("a {options}" + chosen.map(bot => " -c '{bot.written}'").join(""))
   expected = @expected_report(chosen)
-  changes = result.stdout.cut_text("\n\n").0.cut_text("\n  warning: ").0
+  changes = result.stdout.cut_text("\n\n").0.cut_text("\n  warning: ").0.cut_text("\n  UNMET: ").0
   expect result.stderr == ""
   expect changes.cut('\n').1 == expected.lines.join("\n")
   expect result.stdout.contains("({expected.closed} closed, {expected.opened} opened)")
 
-  needs_review =
-    expected.opened + expected.closed > 0 or result.stdout.contains("warning: proposed.txt")
+  unmatched = @expectations
+    .filter(
+      placed => placed.place.starts_with("a/") and not @pages.any(page => placed.line.matches(page))
+    )
+    .map(placed => "  UNMET: {placed.place} matches no listed page")
+  expect result.stdout.lines().filter(line => line.starts_with("  UNMET")).join("\n")
+    == unmatched.join("\n")
+
+  other = expected.opened + expected.closed - expected.expected
+  unmet = expected.unmet + unmatched.size
+  counts =
+    "Expected changes: {expected.expected}. Other changes: {other}. Unmet expectations: {unmet}.\n"
+  expect result.stdout.cut_text(" in proposed files.\n").1
+    == if options.is_empty() { "" } else { counts }
+
+  needs_review = other + unmet > 0 or result.stdout.contains("warning: proposed.txt")
   expect result.exit_code == if needs_review { 1 } else { 0 }
 }
 
@@ -251,6 +350,7 @@ test "the report has just the changes that the model finds, with the same lines"
   is_respelled: Bool,
   longer_pages: List<ModelPage>,
   chosen: List<Bot>,
+  expectation_files: [List<ModelExpectation>; 3],
 ) with scenarios {
   var site = ModelSite {
     before: entries(removed + kept),
@@ -275,5 +375,15 @@ test "the report has just the changes that the model finds, with the same lines"
   scenarios.run(program.main, autostart: false, files: files, () => {
     site.check([])
     site.check(chosen)
+
+    for at, file_name in ["z.txt", "b.txt", "a/expect.txt"] {
+      scenarios.write_file(file_name, expectation_files[at].map(line => line.text()).join("\n"))
+      for index, line in expectation_files[at] {
+        site.expectations.push(Placed { line, place: "{file_name}:{index + 1}" })
+      }
+    }
+
+    site.check([], "--expect z.txt --expect b.txt")
+    site.check(chosen, "--expect z.txt --expect b.txt")
   })
 }
