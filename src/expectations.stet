@@ -4,7 +4,7 @@ import ./crawlers { Crawler }
 import ./lines { Line }
 import ./pages { Page }
 import ./patterns { Pattern }
-import ./rules { Rule, Verdict, deciding_rule }
+import ./rules { Rule, Verdict, closes, deciding_rule }
 import ./warnings { Mistake }
 
 pub data Expectation {
@@ -45,6 +45,16 @@ fn Expectation.parse(line: Line, source: Source) -> Expectation {
 }
 
 pub fn parse_list(file: [u8], source: Source) -> List<Expectation> {
+  // No line is dropped or moved, since it would go unchecked or override another.
+  claim if succeeds {
+    result.map(line => line.line_number)
+      == lines.split(file).filter(line => not line.content().is_empty()).map(line => line.number)
+  }
+
+  claim if succeeds {
+    every line in result { line.source == source }
+  }
+
   var parsed = List<Expectation>()
   for line in lines.split(file) {
     if not line.content().is_empty() { parsed.push(Expectation.parse(line, source)) }
@@ -55,21 +65,78 @@ pub fn parse_list(file: [u8], source: Source) -> List<Expectation> {
 
 pub fn Expectation.place(self) -> Text { "{@source.name}:{@line_number}" }
 
-pub fn named_crawlers(all: [Expectation]) -> List<Crawler> { all.flat_map(line => line.crawlers) }
+spec fn Expectation.names(self, key: Str) -> Bool {
+  any named in @crawlers { named.key == key }
+}
+
+pub spec fn is_named(all: [Expectation], key: Str) -> Bool {
+  any line in all { line.names(key) }
+}
+
+pub fn named_crawlers(all: [Expectation]) -> List<Crawler> {
+  claim every crawler: Crawler {
+    is_named(all, crawler.key) == any named in result { named.key == crawler.key }
+  }
+
+  all.flat_map(line => line.crawlers)
+}
+
+// What `for_crawler` returns for any crawler with this key.
+pub spec fn for_key(all: [Expectation], key: Str) -> [Expectation] {
+  all.filter(line => line.names("*") or line.names(key))
+}
+
+pub proof fn unnamed_crawler_is_general(all: [Expectation], key: Str) {
+  claim is_named(all, key) or for_key(all, key) == for_key(all, "*")
+
+  if all.size > 0 { unnamed_crawler_is_general(all[..all.size - 1], key) }
+}
 
 pub fn for_crawler(all: [Expectation], crawler: Crawler) -> List<Expectation> {
+  claim result == for_key(all, crawler.key)
+
   all.filter(line => line.crawlers.any(named => named.is_general() or named.key == crawler.key))
+}
+
+pub spec fn expected_verdict(applying: [Expectation], path: [u8]) -> Verdict? {
+  at = try applying.find_last_where(line => line.pattern.describes(path))
+  applying[at].verdict
 }
 
 // Takes one crawler's lines. The last that matches decides, whatever its length.
 pub fn for_page(applying: [Expectation], path: [u8]) -> read Expectation? {
+  claim result?.verdict == expected_verdict(applying, path)
+
   applying.last_where(line => line.pattern.matches(path))
+}
+
+spec fn Expectation.covers(self, key: Str, path: [u8]) -> Bool {
+  (@names("*") or @names(key)) and @pattern.describes(path)
+}
+
+// A verdict is expected exactly when the last line that covers the crawler and the page gives it.
+pub proof fn last_line_decides(all: [Expectation], key: Str, path: [u8], verdict: Verdict) {
+  claim (expected_verdict(for_key(all, key), path) == verdict) == any at in 0..all.size {
+    all[at].verdict == verdict
+      and all[at].covers(key, path)
+      and every later in at + 1..all.size { not all[later].covers(key, path) }
+  }
+
+  if all.size > 0 { last_line_decides(all[..all.size - 1], key, path, verdict) }
 }
 
 // A page whose proposed verdict contradicts its expectation, and the rule that decides it.
 pub data Unmet { page: read Page, expectation: read Expectation, deciding: read Rule? }
 
+pub spec fn is_unmet(applying: [Expectation], proposed_rules: [Rule], page: Page) -> Bool {
+  expected_verdict(applying, page.path) is some(expected)
+    and (expected is :closed) != closes(proposed_rules, page.path)
+}
+
 pub fn find_unmet(applying: [Expectation], proposed_rules: [Rule], listed: [Page]) -> List<Unmet> {
+  claim result.map(unmet => unmet.page)
+    == listed.filter(page => is_unmet(applying, proposed_rules, page))
+
   var found = List<Unmet>()
   for page in listed {
     expectation = for_page(applying, page.path) else continue
@@ -82,12 +149,22 @@ pub fn find_unmet(applying: [Expectation], proposed_rules: [Rule], listed: [Page
   found
 }
 
+pub spec fn Expectation.is_unmatched(self, listed: [Page]) -> Bool {
+  @source.is_own and every page in listed { not @pattern.describes(page.path) }
+}
+
 // A site's own lines that match no page. A shared line may be meant for another site.
 pub fn find_unmatched(all: [Expectation], listed: [Page]) -> List<Expectation> {
+  claim result == all.filter(line => line.is_unmatched(listed))
+
   all.filter(line => line.source.is_own and not listed.any(page => line.pattern.matches(page.path)))
 }
 
 pub fn expects_all_closed(all: [Expectation], crawler: Crawler, listed: [Page]) -> Bool {
+  claim result == every page in listed {
+    expected_verdict(for_key(all, crawler.key), page.path) == :closed
+  }
+
   applying = for_crawler(all, crawler)
   listed.all(page => for_page(applying, page.path)?.verdict == :closed)
 }

@@ -49,6 +49,10 @@ spec fn has_read_a_change(chosen: [Crawler]) -> Bool {
   any Folder.read_site(_, _) returned site { report.has_changed_verdict(site, chosen) }
 }
 
+spec fn has_read_a_departure(chosen: [Crawler]) -> Bool {
+  any Folder.read_site(_, _) returned site { report.has_departure(site, chosen) }
+}
+
 spec fn has_read_a_mistake() -> Bool {
   any Folder.read_site(_, _) returned site { report.has_proposed_warning(site) }
 }
@@ -67,6 +71,9 @@ fn audit_folder(top: Folder, chosen: [Crawler], policy: List<Expectation>?, edit
   claim totals.opened >= old totals.opened, totals.closed >= old totals.closed
   claim (totals.opened + totals.closed > old totals.opened + old totals.closed)
     == has_read_a_change(chosen)
+  claim totals.other_changes >= old totals.other_changes, totals.unmet >= old totals.unmet
+  claim (totals.departures() > (old totals).departures()) == has_read_a_departure(chosen)
+  claim if policy is none { has_read_a_departure(chosen) == has_read_a_change(chosen) }
   claim totals.proposed_warnings >= old totals.proposed_warnings
   claim (totals.proposed_warnings > old totals.proposed_warnings) == has_read_a_mistake()
 
@@ -89,6 +96,15 @@ fn audit_folder(top: Folder, chosen: [Crawler], policy: List<Expectation>?, edit
 
 // Returns none if no file was given, which isn't the same as an empty one.
 fn read_policy(files: [cli.File]) -> List<Expectation>? {
+  claim if files.is_empty() { succeeds and result is none }
+  claim if succeeds {
+    every file in files {
+      result is some(all) and any sites.read_expectations(_, path) returned parsed {
+        path == file.path() and every line in parsed { all.has(line) }
+      }
+    }
+  }
+
   if files.is_empty() { return none }
   var policy = List<Expectation>()
   for file in files {
@@ -101,12 +117,24 @@ fn read_policy(files: [cli.File]) -> List<Expectation>? {
 // Returns the exit code.
 fn audit_all(options: Options) -> u8 {
   // Every folder is searched, and every site in it is read, whatever became of the others.
-  claim every folder in options.folders { has_searched(folder.path()) }
+  claim if read_policy never failed {
+    every folder in options.folders { has_searched(folder.path()) }
+  }
+
   claim reads_every_site()
 
+  // Each site is held to the --expect files, so none is audited if one of those is bad.
+  claim before Folder.read_site(_, given) { read_policy(options.policy_files) returned (given) }
+  claim if options.policy_files.is_empty() { read_policy never failed }
+
   // 0 means that all was read, and that there's nothing to review.
-  claim (result == 2) == (has_failed_to_read() or Stdout.flush returned :failed(_))
+  claim (result == 2)
+    == (read_policy failed _ or has_failed_to_read() or Stdout.flush returned :failed(_))
   claim if result != 2 {
+    result == if has_read_a_departure(options.chosen) or has_read_a_mistake() { 1 } else { 0 }
+  }
+
+  claim if result != 2 and options.policy_files.is_empty() {
     result == if has_read_a_change(options.chosen) or has_read_a_mistake() { 1 } else { 0 }
   }
 
@@ -120,12 +148,18 @@ fn audit_all(options: Options) -> u8 {
     invariant totals.unreadable >= 0,
       totals.opened >= 0,
       totals.closed >= 0,
+      totals.other_changes >= 0,
+      totals.unmet >= 0,
       totals.proposed_warnings >= 0
 
     // The totals, which set the exit code, stand for all that has been read so far.
     invariant (totals.unreadable > 0) == has_failed_to_read(),
       (totals.opened + totals.closed > 0) == has_read_a_change(options.chosen),
+      (totals.departures() > 0) == has_read_a_departure(options.chosen),
       (totals.proposed_warnings > 0) == has_read_a_mistake()
+    invariant if policy is none {
+      (totals.departures() > 0) == (totals.opened + totals.closed > 0)
+    }
 
     top = Folder { name: folder.text(), path: folder.path() }
     audit_folder(top, options.chosen, policy, edit totals)

@@ -3,7 +3,7 @@
 import printf
 import ./changes { Cause, Change }
 import ./crawlers { Crawler }
-import ./expectations { Expectation, Unmet }
+import ./expectations { Expectation, Unmet, expected_verdict, for_key }
 import ./lines { Line }
 import ./pages { Page }
 import ./robots { Robots }
@@ -22,6 +22,8 @@ pub data Totals {
   other_changes: Int = 0,
   unmet: Int = 0,
 }
+
+pub spec fn Totals.departures(self) -> Int { @other_changes + @unmet }
 
 pub fn Totals.summary(self) -> Text {
   var summary = "{@audited_sites.with_noun("site", "sites")} audited: "
@@ -72,6 +74,7 @@ type Edit { before: Version, after: Version, expectations: List<Expectation> }
 fn Edit.new(site: Site) -> Edit {
   claim result.before.robots == Robots.parse(site.old_lines)
   claim result.after.robots == Robots.parse(site.proposed_lines)
+  claim result.expectations == site.expectations
 
   Edit {
     before: Version { file: :old_robots, robots: Robots.parse(site.old_lines) },
@@ -81,18 +84,22 @@ fn Edit.new(site: Site) -> Edit {
 }
 
 spec fn Edit.names(self, crawler: Crawler) -> Bool {
-  @before.robots.names(crawler) or @after.robots.names(crawler)
+  @before.robots.names(crawler)
+    or @after.robots.names(crawler)
+    or expectations.is_named(@expectations, crawler.key)
 }
 
-// True if the crawlers with these keys get the same rules as each other, in both versions.
+// True if the crawlers with these keys get the same rules as each other, in both versions, and the
+// same expectations.
 spec fn Edit.treats_alike(self, key: Str, other_key: Str) -> Bool {
   @before.robots.rules_for_key(key) == @before.robots.rules_for_key(other_key)
     and @after.robots.rules_for_key(key) == @after.robots.rules_for_key(other_key)
+    and for_key(@expectations, key) == for_key(@expectations, other_key)
 }
 
 // Every crawler that either version or an expectation names, and then all the others as one.
 fn Edit.crawlers(self) -> List<Crawler> {
-  // Every crawler there could be is listed, or else neither version names it and `*` has its rules.
+  // Every crawler there could be is listed, or else nothing names it and `*` is treated like it.
   claim every crawler: Crawler {
     any other in result {
       other.key == (if @names(crawler) { crawler.key } else { "*" })
@@ -113,6 +120,12 @@ fn Edit.crawlers(self) -> List<Crawler> {
     if crawler.key != "*" and @names(crawler) {
       any other in named { other.key == crawler.key }
     }
+  }
+
+  prove every crawler: Crawler {
+    if not @names(crawler) { @treats_alike("*", crawler.key) }
+  } by {
+    expectations.unnamed_crawler_is_general(@expectations, crawler.key)
   }
 
   prove every crawler in named {
@@ -185,6 +198,43 @@ spec fn Edit.affects(self, key: Str, listed: [Page]) -> Bool {
   any page in listed { @before.closes(key, page) != @after.closes(key, page) }
 }
 
+spec fn Edit.flips(self, key: Str, page: Page) -> Bool {
+  @before.closes(key, page) != @after.closes(key, page)
+}
+
+// True if the page has an expectation, and the proposal meets it.
+spec fn Edit.meets(self, key: Str, page: Page) -> Bool {
+  expected_verdict(for_key(@expectations, key), page.path) is some(expected)
+    and (expected is :closed) == @after.closes(key, page)
+}
+
+spec fn Edit.contradicts(self, key: Str, page: Page) -> Bool {
+  expectations.is_unmet(for_key(@expectations, key), @after.robots.rules_for_key(key), page)
+}
+
+// A page should get its expected verdict, or keep its old one if nothing is expected of it.
+spec fn Edit.departs(self, key: Str, listed: [Page]) -> Bool {
+  claim result
+    == (listed.count(page => @flips(key, page) and not @meets(key, page)) > 0
+      or listed.count(page => @contradicts(key, page)) > 0)
+
+  any page in listed {
+    @after.closes(key, page) != match expected_verdict(for_key(@expectations, key), page.path) {
+      some(expected) => expected is :closed
+      none => @before.closes(key, page)
+    }
+  }
+}
+
+proof fn count_of_filter(listed: [Page], is_kept: fn(Page) -> Bool, is_counted: fn(Page) -> Bool) {
+  claim listed.filter(is_kept).count(is_counted)
+    == listed.count(page => is_kept(page) and is_counted(page))
+
+  if listed.size > 0 {
+    count_of_filter(listed[..listed.size - 1], is_kept, is_counted)
+  }
+}
+
 fn is_expected(change: Change, applying: [Expectation]) -> Bool {
   expectations.for_page(applying, change.page.path)?.verdict == verdict(change.after)
 }
@@ -202,11 +252,48 @@ fn Edit.compare(self, crawler: Crawler, listed: [Page], edit totals: Totals) -> 
       page => not @before.closes(crawler.key, page) and @after.closes(crawler.key, page)
     )
 
+  // Each change is counted as expected, or else listed just as it would be with no expectations.
+  claim totals.expected_changes
+    == old totals.expected_changes
+      + listed.count(page => @flips(crawler.key, page) and @meets(crawler.key, page))
+  claim totals.other_changes
+    == old totals.other_changes
+      + listed.count(page => @flips(crawler.key, page) and not @meets(crawler.key, page))
+  claim Edit.print_changes.calls.size == 1
+  claim before Edit.print_changes(_, _, shown) {
+    shown
+      == changes.find(@before.robots.rules_for(crawler), @after.robots.rules_for(crawler), listed)
+        .filter(change => not @meets(crawler.key, change.page))
+  }
+
+  claim totals.unmet == old totals.unmet + listed.count(page => @contradicts(crawler.key, page))
+  claim (totals.departures() > (old totals).departures()) == @departs(crawler.key, listed)
+
   old_rules = @before.robots.rules_for(crawler)
   proposed_rules = @after.robots.rules_for(crawler)
   found = changes.find(old_rules, proposed_rules, listed)
   applying = expectations.for_crawler(@expectations, crawler)
   unexpected = found.filter(change => not is_expected(change, applying))
+  spec changed_pages = found.map(change => change.page)
+  prove changed_pages == listed.filter(page => @flips(crawler.key, page))
+  prove unexpected == found.filter(change => not @meets(crawler.key, change.page))
+  proof count_of_filter(
+    listed,
+    page => @flips(crawler.key, page),
+    page => @meets(crawler.key, page),
+  )
+  proof count_of_filter(
+    listed,
+    page => @flips(crawler.key, page),
+    page => not @meets(crawler.key, page),
+  )
+  prove unexpected.size == changed_pages.count(page => not @meets(crawler.key, page))
+  prove found.size - unexpected.size == changed_pages.count(page => @meets(crawler.key, page))
+  prove unexpected.size
+    == listed.count(page => @flips(crawler.key, page) and not @meets(crawler.key, page))
+  prove found.size - unexpected.size
+    == listed.count(page => @flips(crawler.key, page) and @meets(crawler.key, page))
+
   unmet = expectations.find_unmet(applying, proposed_rules, listed)
   if unexpected.size > 0 or unmet.size > 0 { print(1, @heading(crawler)) }
   @print_changes(crawler, unexpected)
@@ -230,6 +317,15 @@ pub spec fn has_changed_verdict(site: Site, chosen: [Crawler]) -> Bool {
   }
 }
 
+// True if there's an unexpected change or an unmet expectation, for those same crawlers.
+pub spec fn has_departure(site: Site, chosen: [Crawler]) -> Bool {
+  opaque
+
+  (any line in site.expectations { line.is_unmatched(site.pages) }) or any crawler: Crawler {
+    (chosen.is_empty() or chosen.has(crawler)) and Edit(site).departs(crawler.key, site.pages)
+  }
+}
+
 pub spec fn has_proposed_warning(site: Site) -> Bool {
   warnings.find(site.proposed_lines).size > 0
     or warnings.find_hidden_site(Edit(site).after.robots, site.pages, site.expectations).size > 0
@@ -240,6 +336,12 @@ pub fn audit(name: Str, site: Site, chosen: [Crawler], edit totals: Totals) {
   claim totals.opened >= old totals.opened, totals.closed >= old totals.closed
   claim (totals.opened + totals.closed > old totals.opened + old totals.closed)
     == has_changed_verdict(site, chosen)
+  claim totals.other_changes >= old totals.other_changes, totals.unmet >= old totals.unmet
+  claim (totals.departures() > (old totals).departures()) == has_departure(site, chosen)
+  claim if site.expectations.is_empty() {
+    has_departure(site, chosen) == has_changed_verdict(site, chosen)
+  }
+
   claim totals.proposed_warnings >= old totals.proposed_warnings
   claim (totals.proposed_warnings > old totals.proposed_warnings) == has_proposed_warning(site)
   claim totals.unreadable == old totals.unreadable
@@ -263,6 +365,9 @@ pub fn audit(name: Str, site: Site, chosen: [Crawler], edit totals: Totals) {
   compared = if chosen.is_empty() { proposal.crawlers() } else { crawlers.without_repeats(chosen) }
   prove has_changed_verdict(site, chosen)
     == any crawler in compared { proposal.affects(crawler.key, site.pages) }
+  prove has_departure(site, chosen)
+    == ((any line in site.expectations { line.is_unmatched(site.pages) })
+      or any crawler in compared { proposal.departs(crawler.key, site.pages) })
   for done, crawler in compared {
     invariant every earlier in compared[..done] {
       Edit.compare(proposal, earlier, site.pages) called
@@ -272,6 +377,9 @@ pub fn audit(name: Str, site: Site, chosen: [Crawler], edit totals: Totals) {
     invariant has_changes == (totals.opened + totals.closed > old totals.opened + old totals.closed)
     invariant has_changes
       == any earlier in compared[..done] { proposal.affects(earlier.key, site.pages) }
+    invariant totals.other_changes >= old totals.other_changes, totals.unmet >= old totals.unmet
+    invariant (totals.departures() > (old totals).departures())
+      == any earlier in compared[..done] { proposal.departs(earlier.key, site.pages) }
 
     if proposal.compare(crawler, site.pages, edit totals) { has_changes = true }
   }

@@ -224,6 +224,14 @@ fn Folder.read_file(self, file: SiteFile) -> List<u8> {
 }
 
 pub fn read_expectations(source: Source, path: Path) -> List<Expectation> {
+  claim if succeeds {
+    any io.read(opened, _) returned contents {
+      opened == path
+        and expectations.parse_list(contents, source) returns parsed
+        and result == parsed
+    }
+  }
+
   bytes = read_file(source.name, path)
   expectations.parse_list(bytes, source) catch bad_line {
     fail Unreadable { message: "{source.name}: {bad_line.message()}" }
@@ -231,6 +239,15 @@ pub fn read_expectations(source: Source, path: Path) -> List<Expectation> {
 }
 
 fn Folder.read_own_expectations(self) -> List<Expectation> {
+  // A file that's there is never passed over.
+  spec own_path = child_path(@path, "expect.txt")
+  claim if succeeds {
+    (result.is_empty() and file_details.metadata(own_path, false) returned none)
+      or any read_expectations(source, path) returned own {
+        source.is_own and path == own_path and result == own
+      }
+  }
+
   entry = @child(own_expectations_file)
 
   // Following a broken link would make it seem that the site has no such file.
@@ -261,6 +278,14 @@ pub fn Folder.read_site(self, policy: List<Expectation>? = none) -> Site {
       path == child_path(@path, "pages.txt")
         and pages.parse_list(bytes) returns listed
         and result.pages == listed
+    }
+  }
+
+  claim if policy is none { Folder.read_own_expectations never called }
+  claim if succeeds and policy is none { result.expectations.is_empty() }
+  claim if succeeds and policy is some(common) {
+    any Folder.read_own_expectations(folder) returned own {
+      folder.path == @path and result.expectations == common + own
     }
   }
 
