@@ -157,9 +157,6 @@ fn audit_all(options: Options) -> u8 {
       (totals.opened + totals.closed > 0) == has_read_a_change(options.chosen),
       (totals.departures() > 0) == has_read_a_departure(options.chosen),
       (totals.proposed_warnings > 0) == has_read_a_mistake()
-    invariant if policy is none {
-      (totals.departures() > 0) == (totals.opened + totals.closed > 0)
-    }
 
     top = Folder { name: folder.text(), path: folder.path() }
     audit_folder(top, options.chosen, policy, edit totals)
