@@ -31,6 +31,14 @@ grep -q "^2 sites audited: .* 2 couldn't be read" out
 grep -q sites/outside err
 grep -q sites/broken err
 
+# A broken link named expect.txt is reported once. Its site is only audited without --expect.
+ln -s gone elsewhere/expect.txt
+audit 2 elsewhere
+grep -q "^1 site audited: .* 1 couldn't be read" out
+audit 2 elsewhere --expect /dev/null
+grep -q "^0 sites audited: .* 1 couldn't be read" out
+rm elsewhere/expect.txt
+
 # These links make 3^20 paths to the innermost site, and loops at each level.
 site=nested
 for _ in $(seq 20); do
