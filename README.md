@@ -1,6 +1,6 @@
 # robots-audit
 
-Shows which pages a proposed robots.txt edit would open or close to each crawler, across many sites, and which line is responsible. It also warns of misspelled fields, groups that were joined by accident, a blank or a `%` that begins no escape in a rule's path, a file over 500 KiB, and a site that's left wholly closed to search engines.
+Shows which pages a proposed robots.txt edit would open or close to each crawler, across many sites, and which line is responsible. It also warns of misspelled fields, groups that were joined by accident, a blank or a `%` that begins no escape in a rule's path, a file over 500 KiB, and a site that's left wholly closed to search engines. Tell it what you expect, and it shows only what departs from that.
 
 ## Running it
 Give each site a folder with three files:
@@ -59,7 +59,33 @@ Without `--crawler`, it compares every crawler that either file names, and `*` f
 
 If a pipe's reader stops early, as `| head` does, the audit ends quietly with 141.
 
-It only reads the folders that you name, and fetches nothing. Eighty sites, each with 10,000 pages, 1,000 rules and a small edit, take about a second.
+It only reads the folders and files that you name, and fetches nothing. Eighty sites, each with 10,000 pages, 1,000 rules and a small edit, take about a second.
+
+## Checking an edit against expectations
+Write what you expect in a file, and pass it with `--expect`, which can be repeated:
+
+    tmp/main clients --expect standing.txt --expect rollout.txt
+
+Blank lines and `#` comments are skipped. Every other line has `open` or `closed`, crawlers' names joined by commas, and a path that's written and matched like a rule's. Here `*` means every crawler, even one with its own group:
+
+    closed GPTBot,CCBot /
+    open Googlebot /shop/
+    closed * /*.pdf$
+
+With `--expect`, a site's own expect.txt is read too, for that site alone. To use only those, pass an empty file. For each page and crawler, the last line that covers both is its expectation, whatever its length. The files are taken in the order given, and then the site's own. The crawlers that they name are compared too, unless `--crawler` chooses others.
+
+- A change to the expected verdict is counted, as in `3 verdicts changed as expected`, but isn't listed.
+- A page whose proposed verdict contradicts its expectation is listed as `UNMET`, whether or not it changed.
+- So is a line of a site's own expect.txt that matches no listed page. **A `--expect` file's lines are exempt,** since it serves many sites, so a mistyped path there goes unnoticed.
+- There's no warning that every listed page is closed to a crawler if all are expected closed to it, as with `closed * /` on a staging site.
+
+The summary gains a line, in which an unmet page counts once for each crawler:
+
+    Expected changes: 6. Other changes: 1. Unmet expectations: 2.
+
+Exit code 1 then means an unexpected change, an unmet expectation or a proposed file's warning. A line of any other form is bad, as is a path that would get a warning in a rule. If a `--expect` file is bad or can't be read, there's no report, and the code is 2. If a site's own is, that site is unreadable.
+
+Shutting 25 crawlers out of those eighty sites changes 20 million verdicts, and checking them takes about 15 seconds.
 
 ## Limits
 It reads robots.txt as RFC 9309 describes, and NOTES.md has the details. A real crawler may judge a page differently, because here:
@@ -86,23 +112,32 @@ Splitting a file into lines, and reading a line's field, value and crawler's nam
 Taking the path from a listed URL, and resolving its `.` and `..`, are only tested.
 
 **Changes (5).** Proved:
-- Without `--crawler`, each crawler that either file names is compared once. So is `*`, which has the same rules as every crawler that neither names.
+- Without `--crawler`, each crawler that either file or an expectation names is compared once. So is `*`, which has the same rules and expectations as every other crawler.
 - For each crawler that's compared, every page whose verdict changes is found and counted, and no other.
 - The rule that's blamed decides that page in one version, and the crawler doesn't have it in the other. That a respelled rule counts as the same one is only tested.
 - If a lost rule is blamed, putting it back would undo the change. If a new one is, it would make the change by itself, or else taking out the new rules would undo it.
 
-Printing is only tested. On generated files, one test compares every line that's printed about a change, including the responsible line, with a separate, slow model.
+Printing is only tested. On generated files, one test compares every line that's printed about a change or an expectation, including the responsible line, with a separate, slow model.
 
-**Hidden sites.** Proved: a crawler's rules count as hiding the site exactly when they close every listed page, and no Disallow among them matches more pages than the one that's named. Which crawlers are looked at is only tested.
+**Expectations (5, 11 and 12).** Proved:
+- Every line of every `--expect` file reaches each site that's audited, followed by those of its own expect.txt if it has one. Without `--expect`, a site has no expectations.
+- A page's expected verdict is that of the last line that covers it and the crawler.
+- For each crawler that's compared, just the changes to the expected verdict are counted as expected. Just the others are passed on to be printed, with the verdicts and the blame that they'd have with no expectations.
+- For each such crawler, just the pages whose proposed verdict contradicts their expectation are counted as unmet.
+
+Reading a line's three words, refusing a bad line, the order of the `--expect` files, and which lines are shown beside an unmet page are only tested.
+
+**Hidden sites.** Proved: a crawler's rules count as hiding the site exactly when they close every listed page, and no Disallow among them matches more pages than the one that's named. Which crawlers are looked at, and dropping the warning where that's expected, are only tested.
 
 **Large files.** Proved: a robots file gets the size warning exactly when it has more than 512,000 bytes. That it comes once, and on which line, is only tested.
 
-**Finding sites, and exit codes (6 to 8).** Proved, once the command line has been accepted:
-- Every named folder is searched, and every site that's found is tried, whatever became of the others. In a folder of sites, only plain files and hidden names are left out.
+**Finding sites, and exit codes (6 to 8, and 10).** Proved, once the command line has been accepted:
+- If a `--expect` file is refused, no site is audited. Otherwise every named folder is searched, and every site that's found is tried, whatever became of the others. In a folder of sites, only plain files and hidden names are left out.
 - Inside a site, at any depth, each folder that has one of the three files is found, unless it's hidden or is the site itself. One that can't be listed counts as unreadable.
 - A site is only audited if its own three files were read, and no listed page is dropped but a repeat or /robots.txt.
-- The code is 2 exactly when a folder or a site was found unreadable, or the report couldn't be written. A closed pipe ends the run before that's decided.
-- Otherwise it's 0 exactly when no proposed file has a warning, and no listed page changes its verdict for any crawler at all, or with `--crawler`, for any that was chosen.
+- The code is 2 exactly when a `--expect` file was refused, a folder or a site was found unreadable, or the report couldn't be written. A closed pipe ends the run before that's decided.
+- Otherwise, without `--expect`, it's 0 exactly when no proposed file has a warning, and no listed page changes its verdict for any crawler at all, or with `--crawler`, for any that was chosen.
+- With `--expect`, it's 0 exactly when no proposed file has a warning, each line of a site's own file matches a listed page, and for those same crawlers, every listed page gets its expected verdict, or keeps its old one if it has no expectation.
 
 The order of the sites, the search behind a link, and rules 7 and 8 are only tested. Which lines get a warning, that sound files are accepted, and that UTF-16 is refused are only tested too.
 
