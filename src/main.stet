@@ -85,6 +85,17 @@ fn audit_folder(top: Folder, chosen: [Crawler], policy: List<Expectation>?, edit
     // A site that can't be read doesn't stop the next from being tried.
     invariant every earlier in found[..done] { Folder.read_site(earlier) called }
 
+    // The prover can find these by itself, but takes over a minute.
+    invariant totals.opened >= old totals.opened,
+      totals.closed >= old totals.closed,
+      totals.other_changes >= old totals.other_changes,
+      totals.unmet >= old totals.unmet,
+      totals.proposed_warnings >= old totals.proposed_warnings,
+      (totals.proposed_warnings > old totals.proposed_warnings) == has_read_a_mistake(),
+      (totals.opened + totals.closed > old totals.opened + old totals.closed)
+        == has_read_a_change(chosen),
+      (totals.departures() > (old totals).departures()) == has_read_a_departure(chosen)
+
     site = folder.read_site(policy) catch problem {
       report_unreadable(problem, edit totals)
       continue
