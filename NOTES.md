@@ -1,5 +1,8 @@
 # Notes
 
+## Open questions
+- With `--brief`, may a folder get a line if only some of its listed pages are in the block? The ticket doesn't say. Here it may not, since "everything under" would then be false (rule 14). So one page that stays open leaves its neighbors listed one by one, though a folder among them can still get a line.
+
 ## Rules that must always hold
 1. The longest matching rule wins, and allow wins a tie, whatever order the lines are in.
 2. A crawler with its own group never inherits the general group's rules.
@@ -13,6 +16,9 @@
 10. With `--expect`, exit code 0 means that every expectation of a listed page is met, and every change was expected, for every crawler at all, or every chosen one.
 11. Expectations never alter a verdict or its responsible line.
 12. Without `--expect`, no expect.txt is read, and nothing about expectations is printed.
+13. In each block, the lines account for exactly as many pages as its heading says.
+14. A block says `everything under` a folder only if it has every listed page that the folder holds, and `every listed page` only if it has all of the site's.
+15. `--brief` alters only the lists of pages, and never a heading, a count, a warning, the summary or the exit code. Without it, each page of a block has its own line.
 
 ## Other rules
 Where SPEC.md is silent, the program follows RFC 9309.
@@ -44,3 +50,4 @@ Where SPEC.md is silent, the program follows RFC 9309.
 - A line of a site's own file matches a page even if later lines override it. One for /robots.txt matches none, since that page is left out.
 - An expect.txt that's a folder, or a link that can't be followed, is present, so with `--expect` its site is unreadable. An expect.txt in a folder of sites isn't read.
 - Only the first fault in the `--expect` FILEs is reported.
+- An empty name counts in a folder's path, so `//` is a folder, and `/a//` is one inside `/a/`.
