@@ -15,16 +15,20 @@ data Options {
   chosen: List<Crawler>,  // compare verdicts for this crawler only
   // show only what departs from this file, and each site's expect.txt
   policy_files: List<cli.File>,
+  is_brief: Bool,  // list a whole folder as one line, if it has three pages or more
 }
 
 type Folders = List<cli.File> where it.size > 0
 
 Options is cli.Cli {
-  folders as "FOLDER", chosen as "-c --crawler NAME", policy_files as "--expect FILE"
+  folders as "FOLDER",
+  chosen as "-c --crawler NAME",
+  policy_files as "--expect FILE",
+  is_brief as "--brief"
 }
 
 // A site that couldn't be read is never reported on.
-claim before report.audit(name, site, _, _) {
+claim before report.audit(name, site, _, _, _) {
   any Folder.read_site(folder, _) returned contents { folder.name == name and contents == site }
 }
 
@@ -63,7 +67,13 @@ spec fn reads_every_site() -> Bool {
   }
 }
 
-fn audit_folder(top: Folder, chosen: [Crawler], policy: List<Expectation>?, edit totals: Totals) {
+fn audit_folder(
+  top: Folder,
+  chosen: [Crawler],
+  policy: List<Expectation>?,
+  is_brief: Bool,
+  edit totals: Totals,
+) {
   claim has_searched(top.path)
   claim reads_every_site()
   claim totals.unreadable >= old totals.unreadable
@@ -101,7 +111,7 @@ fn audit_folder(top: Folder, chosen: [Crawler], policy: List<Expectation>?, edit
       continue
     }
 
-    report.audit(folder.name, site, chosen, edit totals)
+    report.audit(folder.name, site, chosen, is_brief, edit totals)
   }
 }
 
@@ -170,7 +180,7 @@ fn audit_all(options: Options) -> u8 {
       (totals.proposed_warnings > 0) == has_read_a_mistake()
 
     top = Folder { name: folder.text(), path: folder.path() }
-    audit_folder(top, options.chosen, policy, edit totals)
+    audit_folder(top, options.chosen, policy, options.is_brief, edit totals)
   }
 
   Console.print(totals.summary())

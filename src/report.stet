@@ -5,6 +5,7 @@ import ./changes { Cause, Change }
 import ./crawlers { Crawler }
 import ./expectations { Expectation, Unmet, expected_verdict, for_key }
 import ./lines { Line }
+import ./outlines { Outline }
 import ./pages { Page }
 import ./robots { Robots }
 import ./rules { Rule, closes, verdict }
@@ -47,6 +48,14 @@ pub fn Totals.expectations_summary(self) -> Text {
 // The files come from the web, so nothing in them may act on the terminal.
 fn print(depth: Size, text: Str) {
   Console.print("  ".repeat(depth) + printf.replace_control_chars(text.replace("\t", " ")))
+}
+
+// Lists a block's pages. The site has an outline only with --brief.
+fn print_pages(block: [read Page], outline: Outline?) {
+  match outline {
+    some(site) => for entry in outlines.shorten(block, site) { print(4, entry.text()) }
+    none => for page in block { print(4, page.listed) }
+  }
 }
 
 // One side of the edit.
@@ -160,7 +169,7 @@ fn Edit.print_reason(self, crawler: Crawler, change: Change, page_count: Int) {
 }
 
 // Pages are listed together if the same two lines decide them, and the same one is to blame.
-fn Edit.print_changes(self, crawler: Crawler, found: [Change]) {
+fn Edit.print_changes(self, crawler: Crawler, found: [Change], outline: Outline?) {
   var by_reason = Map<(Int?, Int?, Cause), List<Size>>()
   for index, change in found {
     reason = (change.before?.line.number, change.after?.line.number, change.cause)
@@ -169,12 +178,12 @@ fn Edit.print_changes(self, crawler: Crawler, found: [Change]) {
 
   for _, indexes in by_reason {
     @print_reason(crawler, found[indexes[0]], indexes.size)
-    for index in indexes { print(4, found[index].page.listed) }
+    print_pages(indexes.map(index => found[index].page), outline)
   }
 }
 
 // Pages are listed together if they have the same expectation, and the same rule decides them.
-fn Edit.print_unmet(self, crawler: Crawler, found: [Unmet]) {
+fn Edit.print_unmet(self, crawler: Crawler, found: [Unmet], outline: Outline?) {
   var by_reason = Map<(Text, Int?), List<Size>>()
   for index, unmet in found {
     reason = (unmet.expectation.place(), unmet.deciding?.line.number)
@@ -186,7 +195,7 @@ fn Edit.print_unmet(self, crawler: Crawler, found: [Unmet]) {
     page_count = indexes.size.with_noun("page", "pages")
     print(2, "UNMET: {page_count} should be {first.expectation.verdict.name}, by {place}")
     print(3, "now: {@after.explain(first.deciding, crawler)}")
-    for index in indexes { print(4, found[index].page.listed) }
+    print_pages(indexes.map(index => found[index].page), outline)
   }
 }
 
@@ -241,7 +250,13 @@ fn is_expected(change: Change, applying: [Expectation]) -> Bool {
 
 // Counts one crawler's changes, and prints what departs from its expectations. Returns true if a
 // verdict changes.
-fn Edit.compare(self, crawler: Crawler, listed: [Page], edit totals: Totals) -> Bool {
+fn Edit.compare(
+  self,
+  crawler: Crawler,
+  listed: [Page],
+  outline: Outline?,
+  edit totals: Totals,
+) -> Bool {
   claim result == @affects(crawler.key, listed)
   claim totals.opened
     == old totals.opened + listed.count(
@@ -260,7 +275,7 @@ fn Edit.compare(self, crawler: Crawler, listed: [Page], edit totals: Totals) -> 
     == old totals.other_changes
       + listed.count(page => @flips(crawler.key, page) and not @meets(crawler.key, page))
   claim Edit.print_changes.calls.size == 1
-  claim before Edit.print_changes(_, _, shown) {
+  claim before Edit.print_changes(_, _, shown, _) {
     shown
       == changes.find(@before.robots.rules_for(crawler), @after.robots.rules_for(crawler), listed)
         .filter(change => not @meets(crawler.key, change.page))
@@ -296,8 +311,8 @@ fn Edit.compare(self, crawler: Crawler, listed: [Page], edit totals: Totals) -> 
 
   unmet = expectations.find_unmet(applying, proposed_rules, listed)
   if unexpected.size > 0 or unmet.size > 0 { print(1, @heading(crawler)) }
-  @print_changes(crawler, unexpected)
-  @print_unmet(crawler, unmet)
+  @print_changes(crawler, unexpected, outline)
+  @print_unmet(crawler, unmet, outline)
 
   totals.opened += found.count(change => verdict(change.after) is :open)
   totals.closed += found.count(change => verdict(change.after) is :closed)
@@ -332,7 +347,7 @@ pub spec fn has_proposed_warning(site: Site) -> Bool {
 }
 
 // If no crawlers are chosen, this compares them all.
-pub fn audit(name: Str, site: Site, chosen: [Crawler], edit totals: Totals) {
+pub fn audit(name: Str, site: Site, chosen: [Crawler], is_brief: Bool, edit totals: Totals) {
   claim totals.opened >= old totals.opened, totals.closed >= old totals.closed
   claim (totals.opened + totals.closed > old totals.opened + old totals.closed)
     == has_changed_verdict(site, chosen)
@@ -359,6 +374,7 @@ pub fn audit(name: Str, site: Site, chosen: [Crawler], edit totals: Totals) {
   }
 
   proposal = Edit(site)
+  outline = if is_brief { Outline(site.pages.map(page => page)) } else { none }
   print(0, "{name} ({site.pages.size.with_noun("page", "pages")})")
   var has_changes = false
   expected_elsewhere = totals.expected_changes
@@ -381,7 +397,7 @@ pub fn audit(name: Str, site: Site, chosen: [Crawler], edit totals: Totals) {
     invariant (totals.departures() > (old totals).departures())
       == any earlier in compared[..done] { proposal.departs(earlier.key, site.pages) }
 
-    if proposal.compare(crawler, site.pages, edit totals) { has_changes = true }
+    if proposal.compare(crawler, site.pages, outline, edit totals) { has_changes = true }
   }
 
   if not has_changes { print(1, "no verdict changes") }
