@@ -1,7 +1,7 @@
 // Compares the command's report with a slow model of the spec. The model works on the values that
 // the files are written from, so it shares no parsing, matching or ranking with the program.
 
-import server/scenarios { run_command }
+import server/scenarios { CommandResult, run_command }
 import ./main as program
 
 // With so few choices, rules often overlap and tie.
@@ -153,7 +153,8 @@ fn reason_for(old_rules: [Followed], proposed_rules: [Followed], page: [Letter])
   }
 }
 
-data ModelPage { letters: Letters, is_escaped: Bool }
+type PageLetters = List<Letter> where it.size <= 7
+data ModelPage { letters: PageLetters, is_escaped: Bool }
 data Name { bot: Bot, is_upper: Bool }
 type Names = List<Name> where 1 <= it.size <= 2
 data ModelExpectation { names: Names, rule: ModelRule }
@@ -203,14 +204,14 @@ fn ModelSite.expectation(self, bot: Bot, page: ModelPage) -> Placed? {
 }
 
 // The pages under each pair of lines that the report prints.
-fn ModelSite.unmet(self, bot: Bot) -> Map<(Text, Text), List<Text>> {
+fn ModelSite.unmet(self, bot: Bot) -> Map<(Text, Text), List<ModelPage>> {
   proposed_rules = followed_rules("proposed.txt", @after, bot)
-  var unmet = Map<(Text, Text), List<Text>>()
+  var unmet = Map<(Text, Text), List<ModelPage>>()
   for page in @distinct_pages() {
     Placed { line, place } = @expectation(bot, page) else continue
     if line.rule.allows == allows(proposed_rules, page.letters) { continue }
     reason = ("{line.verdict()}, by {place}", explain(judge(proposed_rules, page.letters)))
-    unmet.get_or_insert(reason, []).push(spell(page.letters, page.is_escaped))
+    unmet.get_or_insert(reason, []).push(page)
   }
 
   unmet
@@ -225,10 +226,10 @@ data Report {
 }
 
 // Counts every change, and returns those to list.
-fn ModelSite.changes(self, bot: Bot, edit report: Report) -> Map<Reason, List<Text>> {
+fn ModelSite.changes(self, bot: Bot, edit report: Report) -> Map<Reason, List<ModelPage>> {
   old_rules = followed_rules("old.txt", @before, bot)
   proposed_rules = followed_rules("proposed.txt", @after, bot)
-  var changes = Map<Reason, List<Text>>()
+  var changes = Map<Reason, List<ModelPage>>()
   for page in @distinct_pages() {
     reason = reason_for(old_rules, proposed_rules, page.letters) else continue
     is_open = reason.effect == "OPENS"
@@ -236,7 +237,7 @@ fn ModelSite.changes(self, bot: Bot, edit report: Report) -> Map<Reason, List<Te
     if @expectation(bot, page)?.line.rule.allows == is_open {
       report.expected += 1
     } else {
-      changes.get_or_insert(reason, []).push(spell(page.letters, page.is_escaped))
+      changes.get_or_insert(reason, []).push(page)
     }
   }
 
@@ -269,7 +270,58 @@ fn ModelSite.remark(self, bot: Bot) -> Text {
   }
 }
 
-fn ModelSite.expected_report(self, chosen: [Bot]) -> Report {
+fn pages_under(folder: [Letter], pages: [ModelPage]) -> List<ModelPage> {
+  pages.filter(page => page.letters.first_items(folder.size) == folder)
+}
+
+// The folders that get a line in a block with --brief.
+fn shown_folders(block: [ModelPage], site: [ModelPage]) -> List<List<Letter>> {
+  var candidates = List<List<Letter>>()
+  for page in site {
+    for at, letter in page.letters {
+      folder = page.letters[..at + 1]
+      held = pages_under(folder, site)
+      if letter is :slash and held.size >= 3 and held.all(other => block.has(other)) {
+        candidates.push_unique(copy folder)
+      }
+    }
+  }
+
+  var shown = copy candidates
+  for outer in candidates {
+    for inner in candidates {
+      if inner == outer or inner.first_items(outer.size) != outer { continue }
+      is_tie = pages_under(outer, site).size == pages_under(inner, site).size
+      shown.retain(folder => folder != if is_tie { outer } else { inner })
+    }
+  }
+
+  shown
+}
+
+fn ModelSite.page_lines(self, block: [ModelPage], is_brief: Bool) -> List<Text> {
+  if not is_brief {
+    return block.map(page => spell(page.letters, page.is_escaped))
+  }
+
+  site = @distinct_pages()
+  if site.size >= 3 and block == site { return ["every listed page"] }
+
+  shown = shown_folders(block, site)
+  var lines = List<Text>()
+  for page in block {
+    holding = shown.filter(folder => pages_under(folder, site).has(page))
+    if holding.is_empty() { lines.push(spell(page.letters, page.is_escaped)) }
+    for folder in holding {
+      name = spell(folder, false).replace("%-", "%25-").replace("é", "%C3%A9")
+      lines.push_unique("everything under {name} ({pages_under(folder, site).size} pages)")
+    }
+  }
+
+  lines
+}
+
+fn ModelSite.expected_report(self, chosen: [Bot], is_brief: Bool) -> Report {
   var report = Report {}
   for bot, name in @compared(chosen) {
     changes = @changes(bot, edit report)
@@ -281,13 +333,13 @@ fn ModelSite.expected_report(self, chosen: [Bot]) -> Report {
       )
       report.lines.push("      was: {reason.was}")
       report.lines.push("      now: {reason.now}")
-      for page in pages { report.lines.push("        {page}") }
+      for line in @page_lines(pages, is_brief) { report.lines.push("        {line}") }
     }
 
     for (wanted, now), pages in unmet {
       report.lines.push("    UNMET: {pages.size.with_noun("page", "pages")} should be {wanted}")
       report.lines.push("      now: {now}")
-      for page in pages { report.lines.push("        {page}") }
+      for line in @page_lines(pages, is_brief) { report.lines.push("        {line}") }
       report.unmet += pages.size
     }
   }
@@ -300,13 +352,30 @@ fn ModelSite.expected_report(self, chosen: [Bot]) -> Report {
   report
 }
 
+fn ModelSite.write_files(self) {
+  page_list = @pages.map(page => spell(page.letters, page.is_escaped)).join("\n")
+  scenarios.write_file("a/old.txt", @before.map(entry => entry.text()).join("\n"))
+  scenarios.write_file("a/proposed.txt", @after.map(entry => entry.text()).join("\r\n"))
+  scenarios.write_file("a/pages.txt", page_list)
+}
+
+// The lines after the site's name, up to its warnings and unmatched expectations.
+fn verdict_lines(output: Str) -> Str? {
+  output.cut_text("\n\n").0.cut_text("\n  warning: ").0.cut_text("\n  UNMET: ").0.cut('\n').1
+}
+
+fn without_page_lists(result: CommandResult) -> CommandResult {
+  kept = result.stdout.lines().filter(line => not line.starts_with("        "))
+  CommandResult { ..result, stdout: kept.join("\n") }
+}
+
 // Checks all that's printed but the warnings, which the model doesn't have, and the exit code.
 fn ModelSite.check(self, chosen: [Bot], options: Str = "") {
-  result = run_command("a {options}" + chosen.map(bot => " -c '{bot.written}'").join(""))
-  expected = @expected_report(chosen)
-  changes = result.stdout.cut_text("\n\n").0.cut_text("\n  warning: ").0.cut_text("\n  UNMET: ").0
+  command = "a {options}" + chosen.map(bot => " -c '{bot.written}'").join("")
+  result = run_command(command)
+  expected = @expected_report(chosen, is_brief: false)
   expect result.stderr == ""
-  expect changes.cut('\n').1 == expected.lines.join("\n")
+  expect verdict_lines(result.stdout) == expected.lines.join("\n")
   expect result.stdout.contains("({expected.closed} closed, {expected.opened} opened)")
 
   unmatched = @expectations
@@ -326,6 +395,10 @@ fn ModelSite.check(self, chosen: [Bot], options: Str = "") {
 
   needs_review = other + unmet > 0 or result.stdout.contains("warning: proposed.txt")
   expect result.exit_code == if needs_review { 1 } else { 0 }
+
+  brief = run_command("{command} --brief")
+  expect verdict_lines(brief.stdout) == @expected_report(chosen, is_brief: true).lines.join("\n")
+  expect without_page_lists(brief) == without_page_lists(result)
 }
 
 // Random entries alone would seldom make a group with several rules.
@@ -348,7 +421,7 @@ test "the report has just the changes that the model finds, with the same lines"
   kept: List<Section>,
   added: List<Entry>,
   is_respelled: Bool,
-  longer_pages: List<ModelPage>,
+  longer_pages: List<(Letters, Bool)>,
   chosen: List<Bot>,
   expectation_files: [List<ModelExpectation>; 3],
 ) with scenarios {
@@ -357,22 +430,21 @@ test "the report has just the changes that the model finds, with the same lines"
     after: added
       + entries(kept).map(entry => if is_respelled { entry.respelled() } else { entry })
       + added,
-    pages: longer_pages + [ModelPage { letters: [], is_escaped: false }],
+    pages: longer_pages.map(((letters, is_escaped)) => ModelPage { letters, is_escaped })
+      + [ModelPage { letters: [], is_escaped: false }],
   }
 
   for letter in Letter.all {
     site.pages.push(ModelPage { letters: [letter], is_escaped: false })
   }
 
-  old_text = site.before.map(entry => entry.text()).join("\n")
-  proposed_text = site.after.map(entry => entry.text()).join("\r\n")
-  page_list = site.pages.map(page => spell(page.letters, page.is_escaped)).join("\n")
-  files: [(Str, [u8])] = [
-    ("a/old.txt", old_text),
-    ("a/proposed.txt", proposed_text),
-    ("a/pages.txt", page_list),
-  ]
-  scenarios.run(program.main, autostart: false, files: files, () => {
+  // Random pages alone would seldom fill a folder.
+  for letter in [Letter.a, :b, :slash] {
+    site.pages.push(ModelPage { letters: [:a, :slash, letter], is_escaped: letter is :b })
+  }
+
+  scenarios.run(program.main, autostart: false, () => {
+    site.write_files()
     site.check([])
     site.check(chosen)
 
@@ -385,5 +457,38 @@ test "the report has just the changes that the model finds, with the same lines"
 
     site.check([], "--expect z.txt --expect b.txt")
     site.check(chosen, "--expect z.txt --expect b.txt")
+  })
+}
+
+// A page up to three folders deep, each of which is named either é or a.
+type Nesting = List<Bool> where it.size <= 3
+data NestedPage { folders: Nesting, name: Letter?, is_escaped: Bool }
+
+fn NestedPage.page(self) -> ModelPage {
+  var letters = List<Letter>()
+  for has_accent in @folders {
+    letters.extend([if has_accent { :accent } else { :a }, :slash])
+  }
+
+  if @name is some(name) { letters.push(name) }
+  ModelPage { letters, is_escaped: @is_escaped }
+}
+
+test "--brief shows the same nested folders as the model" (
+  first: [NestedPage; 8],
+  others: List<NestedPage>,
+) with scenarios {
+  // Every page is closed but those that are named b.
+  close_all = ModelRule { allows: false, letters: [], is_anchored: false, is_escaped: false }
+  exception = ModelRule { ..close_all, allows: true, letters: [:star, :b] }
+  site = ModelSite {
+    before: [],
+    after: [:agent(:general, false), :rule(close_all), :rule(exception)],
+    pages: (others + first).map(nested => nested.page()),
+  }
+
+  scenarios.run(program.main, autostart: false, () => {
+    site.write_files()
+    site.check([])
   })
 }
