@@ -1,5 +1,6 @@
 // Shortens a block's list of pages, by showing a folder of them as one line.
 
+import ./folders { FolderId, Tree }
 import ./pages { Page }
 
 // It takes this many pages to share a line.
@@ -17,51 +18,47 @@ pub fn Entry.text(self) -> Text {
   }
 }
 
-// The folders that hold the page with this path, from the outside in.
-fn folders_of(path: [u8]) -> List<[u8]> {
-  var folders = List<[u8]>()
-  for at, byte in path {
-    if byte == '?' { break }
-    if byte == '/' and at > 0 { folders.push(path[..at + 1]) }
-  }
-
-  folders
+// A site's folders, and the pages that they hold.
+pub type Outline {
+  tree: Tree,
+  holders: Map<[u8], List<FolderId>>,  // by the page's path, from the outside in
+  page_counts: Map<FolderId, Int>,
 }
 
-// How many pages there are, in all and under each folder.
-pub type Outline { page_count: Size, by_folder: Map<[u8], Int> }
+fn count_by_folder(listed: [read Page], holders: Map<[u8], List<FolderId>>) -> Map<FolderId, Int> {
+  var counts = Map<FolderId, Int>()
+  for page in listed {
+    for folder in holders[page.path] { counts.increment(folder) }
+  }
+
+  counts
+}
 
 pub fn Outline.new(listed: [read Page]) -> Outline {
-  var by_folder = Map<[u8], Int>()
-  for page in listed {
-    for folder in folders_of(page.path) { by_folder.increment(folder) }
-  }
-
-  Outline { page_count: listed.size, by_folder }
+  var tree = Tree(), holders = Map<[u8], List<FolderId>>()
+  for page in listed { holders[page.path] = tree.add_folders_of(page.path) }
+  page_counts = count_by_folder(listed, holders)
+  Outline { tree, holders, page_counts }
 }
 
-fn Outline.count_under(self, folder: [u8]) -> Int { @by_folder.get(folder) else 0 }
-
-// Returns the folder whose line stands for this page of the block, if there is one.
-fn folder_to_show(path: [u8], block: Outline, site: Outline) -> [u8]? {
-  from path
-
+// Returns the folder whose line stands for this page of a block, if there is one.
+fn Outline.folder_to_show(self, page: Page, in_block: Map<FolderId, Int>) -> FolderId? {
   // "Everything under" would be false of a folder that has a page outside the block.
-  folders_of(path)
-    .filter(folder => min_pages <= site.count_under(folder) <= block.count_under(folder))
-    .max_by(folder => (site.count_under(folder), folder.size))
+  @holders[page.path]
+    .filter(folder => in_block[folder] >= min_pages and in_block[folder] == @page_counts[folder])
+    .max_by(folder => (in_block[folder], @tree.paths[folder].size))
 }
 
 // The block has to be some of the site's pages, with no repeats.
 pub fn shorten(block: [read Page], site: Outline) -> List<Entry> {
-  if block.size == site.page_count and block.size >= min_pages { return [:whole_site] }
+  if block.size == site.holders.size and block.size >= min_pages { return [:whole_site] }
 
-  outline = Outline(block)
-  var entries = List<Entry>(), shown = Set<[u8]>()
+  in_block = count_by_folder(block, site.holders)
+  var entries = List<Entry>(), shown = Set<FolderId>()
   for page in block {
-    match folder_to_show(page.path, outline, site) {
+    match site.folder_to_show(page, in_block) {
       some(folder) => if shown.add(folder) {
-        entries.push(:folder(folder, site.count_under(folder)))
+        entries.push(:folder(site.tree.paths[folder], in_block[folder]))
       }
       none => entries.push(:page(page))
     }

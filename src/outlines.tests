@@ -48,3 +48,9 @@ test "a folder's count has commas" {
   expect shortened(List.filled_by(1200, n => "/a/{n}").join(" "))
     == "everything under /a/ (1,200 pages)"
 }
+
+test "folders of the same name in different places are kept apart" {
+  expect shortened("/a/x/1 /b/x/2 /x/3") == "/a/x/1, /b/x/2, /x/3"
+  expect shortened("/a/x/1 /a/x/2 /a/x/3", others: "/x/1 /b/x/1")
+    == "everything under /a/x/ (3 pages)"
+}
