@@ -1,9 +1,8 @@
 // The lines for a block, on a site that also has the other pages.
 fn shortened(block: Str, others: Str = "/other") -> Text {
   listed = pages.parse_list("{block} {others}".replace(" ", "\n"))
-  var site = List<read Page>()
-  for page in listed { site.push(page) }
-  shorten(site[..block.words().count()], Outline(site)).map(entry => entry.text()).join(", ")
+  in_block: List<read Page> = listed[..block.words().count()].map(page => page)
+  shorten(in_block, Outline(listed)).map(entry => entry.text()).join(", ")
 }
 
 test "a folder holds itself, its queries and pages at any depth, but not its bare name" {

@@ -374,7 +374,7 @@ pub fn audit(name: Str, site: Site, chosen: [Crawler], is_brief: Bool, edit tota
   }
 
   proposal = Edit(site)
-  outline = if is_brief { Outline(site.pages.map(page => page)) } else { none }
+  outline = if is_brief { Outline(site.pages) } else { none }
   print(0, "{name} ({site.pages.size.with_noun("page", "pages")})")
   var has_changes = false
   expected_elsewhere = totals.expected_changes
