@@ -39,15 +39,6 @@ pub type Tree {
 
 pub fn Tree.new() -> Tree { Tree { paths: ["".bytes], ids: Map() } }
 
-proof fn has_one_parent(a: [u8], b: [u8], folder: [u8]) {
-  claim if is_parent(a, folder) and is_parent(b, folder) { a == b }
-
-  if is_parent(a, folder) and is_parent(b, folder) {
-    prove if a.size > 0 { folder[a.size - 1] == '/' }
-    prove if b.size > 0 { folder[b.size - 1] == '/' }
-  }
-}
-
 // Returns the folder's id, after adding it if it's new.
 fn Tree.add(edit self, parent: FolderId, path: [u8]) -> FolderId {
   from path
@@ -56,19 +47,8 @@ fn Tree.add(edit self, parent: FolderId, path: [u8]) -> FolderId {
   claim result < @paths.size and @paths[result] == path
 
   key = (parent, path[@paths[parent].size..])
-  prove path == @paths[parent] + key.1
   if @ids.get(key) is some(id) { return id }
-  prove every other, _ in @ids {
-    if is_parent(@paths[other.0], path) { other.0 == parent }
-  } by {
-    has_one_parent(@paths[other.0], @paths[parent], path)
-  }
 
-  prove every other, id in @ids {
-    if other.0 == parent and @paths[id] == path { other == key }
-  }
-
-  prove every id in 0..@paths.size { @paths[id] != path }
   @ids[key] = @paths.size
   @paths.push(path)
   @paths.size - 1
@@ -94,24 +74,15 @@ pub fn Tree.add_folders_of(edit self, path: [u8]) -> List<FolderId> {
 
   var holders = List<FolderId>()
   for at, byte in path {
-    invariant (old @paths).is_prefix_of(@paths)
     invariant every before in 0..at { path[before] != '?' }
     invariant every id in holders {
       id < @paths.size and holds(@paths[id], path) and @paths[id].size <= at
-    }
-
-    invariant every a in 0..holders.size {
-      every b in 0..a { @paths[holders[b]].size < @paths[holders[a]].size }
     }
 
     invariant every end in 1..at {
       if path[end] == '/' {
         any id in holders { @paths[id].size == end + 1 }
       }
-    }
-
-    invariant every end in 1..at {
-      if path[end] == '/' { end < @paths[holders.last() else root].size }
     }
 
     if byte == '?' { break }
@@ -125,10 +96,4 @@ pub fn Tree.add_folders_of(edit self, path: [u8]) -> List<FolderId> {
 pub proof fn Tree.holders_are_exact(self, holders: [FolderId], path: [u8], id: FolderId) {
   require @are_holders(holders, path), id < @paths.size
   claim holders.has(id) == holds(@paths[id], path)
-
-  if holds(@paths[id], path) {
-    at = @paths[id].size - 1
-    prove is_folder(path[..at + 1])
-    prove any other in holders { @paths[other] == @paths[id] }
-  }
 }

@@ -95,7 +95,6 @@ fn count_by_folder(listed: [read Page], holders: Map<[u8], List<FolderId>>) -> M
 
   var counts = Map<FolderId, Int>()
   for done, page in listed {
-    invariant every earlier in listed[..done] { holders.has(earlier.path) }
     invariant every id: FolderId {
       (counts.get(id) else 0) == listed[..done].count(earlier => is_holder(holders, id, earlier))
     }

@@ -61,7 +61,6 @@ proof fn Outline.best_are_not_nested(
   outer_path = @tree.paths[outer]
   inner_path = @tree.paths[inner]
   if outer_path.size <= inner_path.size {
-    prove outer_path.is_prefix_of(inner_path)
     count_of_subset(
       block,
       page => holds(inner_path, page.path),
@@ -72,11 +71,10 @@ proof fn Outline.best_are_not_nested(
     prove holds(outer_path, inner_page.path)
     prove in_block[outer] == block.count(page => holds(outer_path, page.path))
     prove in_block[inner] == block.count(page => holds(inner_path, page.path))
+
+    // The inner one can only have won by a tie, and then it's on offer for the outer one's page
+    // too.
     prove in_block[outer] == in_block[inner]
-    prove every page in block { holds(inner_path, page.path) == holds(outer_path, page.path) }
-    prove holds(outer_path, outer_page.path)
-    prove holds(inner_path, outer_page.path)
-    prove outer_path == inner_path
   }
 }
 
@@ -163,7 +161,6 @@ proof fn Outline.line_adds_its_pages(
       not (earlier.has(id) and holds(@tree.paths[id], page.path) and holds(path, page.path))
     }
   } by {
-    prove if earlier.has(id) { shown.has(id) }
     @chosen_are_apart(block, in_block, id, folder, page.path)
   }
 
