@@ -87,6 +87,23 @@ Exit code 1 then means an unexpected change, an unmet expectation or a proposed 
 
 Shutting 25 crawlers out of those eighty sites changes 20 million verdicts, and checking them takes about 15 seconds.
 
+## Showing a folder as one line
+`--brief` shortens the list of pages in each OPENS, CLOSES and UNMET block, and changes nothing else. It works with `--crawler` and `--expect`.
+
+    CLOSES 510 pages because proposed.txt:6 now applies
+      was: no rule matches
+      now: proposed.txt:6  Disallow: /blog  (under User-agent: *, line 1)
+        everything under /blog/ (509 pages)
+        /blog.html
+
+- A folder is any start of a page's path that ends in `/`, other than `/` alone. So `/blog/` holds `/blog/`, `/blog/?page=2` and `/blog/2026/may`, but not `/blog`. A `/` in a query ends no folder, and nor does `%2F`.
+- A folder gets a line only if it holds three or more listed pages, **and all of them are in the block.** If one stays open, say, or changes as expected, then `/blog/` gets none, though a folder inside it still may.
+- If a folder and one inside it could both get a line, the one with more pages does, or the inner one in a tie. The line goes where its first page would have gone, and the remaining pages are listed as usual.
+- Folders are compared and shown as pages are judged, with no host, dots resolved and escapes normalized. So `/café/` is shown as `/caf%C3%A9/`.
+- A block that has all of a site's pages, three or more, gets just the line `every listed page`.
+
+"Everything" means all that's in pages.txt, and says nothing of a page that isn't listed.
+
 ## Limits
 It reads robots.txt as RFC 9309 describes, and NOTES.md has the details. A real crawler may judge a page differently, because here:
 - A misspelled field, such as `Disalow`, is reported but isn't obeyed. Google obeys a few.
@@ -126,6 +143,13 @@ Printing is only tested. On generated files, one test compares every line that's
 - For each such crawler, just the pages whose proposed verdict contradicts their expectation are counted as unmet.
 
 Reading a line's three words, refusing a bad line, the order of the `--expect` files, and which lines are shown beside an unmet page are only tested.
+
+**Shortened lists (13 to 15).** Proved, for a block that's some of a site's pages, with no repeats:
+- Its lines' counts add up to its number of pages, and some line stands for each of those.
+- No line stands for a listed page that's outside the block.
+- A folder's count is the number of listed pages that it holds, and is at least three.
+
+What's proved of the counts and the exit code holds with or without `--brief`. That the report passes on the right blocks, that a folder or a whole site gets its line whenever it should, which of two nested folders is shown, the lines' order and wording, and that nothing else in the report changes are only tested, against the slow model among others.
 
 **Hidden sites.** Proved: a crawler's rules count as hiding the site exactly when they close every listed page, and no Disallow among them matches more pages than the one that's named. Which crawlers are looked at, and dropping the warning where that's expected, are only tested.
 
