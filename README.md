@@ -114,55 +114,55 @@ It reads robots.txt as RFC 9309 describes, and NOTES.md has the details. A real 
 ## What's proved, and what's tested
 The numbers are those of the rules in NOTES.md. Each proof covers every input, for a run that finishes.
 
+These jobs are only tested, and the rules below depend on them:
+- Reading the command line, splitting a file into lines, and reading the field, name, path or other words on a line.
+- Printing the report, and adding up each crawler's and site's counts for the summary. On generated files, one test compares every line that's printed about a change or an expectation, including the responsible line, with a separate, slow model.
+
 **Verdicts (1 to 3).** Proved, starting from a file's lines:
 - Each Allow or Disallow with a path belongs to the User-agent lines of its own group, and no others.
 - A crawler that's named gets the rules of every group that names it, and no others. Any other crawler gets those of every `*` group.
 - A page is closed exactly when one of those is a matching Disallow that's longer than every matching Allow.
 
-Splitting a file into lines, and reading a line's field, value and crawler's name, are only tested.
-
-**Wildcards and escapes (1, 4 and 9).** Proved, starting from a rule's path as it's written:
+**Wildcards and escapes (1, 4 and 9).** Paths are normalized, which gives each character one spelling. Proved, starting from a rule's path as it's written:
 - A rule matches exactly when its wildcards can be filled in to give the start of the page's normalized path, or all of it if the rule ends in `$`. Its length is that of its normalized spelling.
 - Writing a character plainly or escaped, in a rule or a page's path, changes neither the match nor the length. That includes writing `%25` for a `%` that begins no escape. The exceptions are reserved characters, and a rule's `*` and final `$`.
 - Paths with different characters stay different when they're normalized.
 
-Taking the path from a listed URL, and resolving its `.` and `..`, are only tested.
+Preparing a listed page is only tested: that its host is dropped, its `.` and `..` are resolved, and its path is normalized before it's judged.
 
 **Changes (5).** Proved:
-- Without `--crawler`, each crawler that either file or an expectation names is compared once. So is `*`, which has the same rules and expectations as every other crawler.
+- Without `--crawler`, each crawler that either file or an expectation names is compared once. So is `*`, which stands for all the others, since they get the same rules and expectations.
 - For each crawler that's compared, every page whose verdict changes is found and counted, and no other.
 - The rule that's blamed decides that page in one version, and the crawler doesn't have it in the other. That a respelled rule counts as the same one is only tested.
 - If a lost rule is blamed, putting it back would undo the change. If a new one is, it would make the change by itself, or else taking out the new rules would undo it.
 
-Printing is only tested. On generated files, one test compares every line that's printed about a change or an expectation, including the responsible line, with a separate, slow model.
-
 **Expectations (5, 11 and 12).** Proved:
 - Every line of every `--expect` file reaches each site that's audited, followed by those of its own expect.txt if it has one. Without `--expect`, a site has no expectations.
-- A page's expected verdict is that of the last line that covers it and the crawler.
-- For each crawler that's compared, just the changes to the expected verdict are counted as expected. Just the others are passed on to be printed, with the verdicts and the blame that they'd have with no expectations.
-- For each such crawler, just the pages whose proposed verdict contradicts their expectation are counted as unmet.
+- A page's expected verdict is that of the last of those lines that covers it and the crawler.
+- For each crawler that's compared, a change is counted as expected exactly when it gives the page its expected verdict. The other changes are passed on to be printed, with the verdicts and the blame that they'd have with no expectations.
+- For each such crawler, a page is counted as unmet exactly when its proposed verdict contradicts its expectation.
 
-Reading a line's three words, refusing a bad line, the order of the `--expect` files, and which lines are shown beside an unmet page are only tested.
+It's only tested that the `--expect` files and their lines stay in order, that those lines needn't match a page, that a bad line is refused, and that the right lines are shown beside an unmet page.
 
-**Shortened lists (13 to 15).** Proved, for a block that's some of a site's pages, with no repeats:
+**Shortened lists (13 to 15).** Proved for each block that `--brief` shortens, provided that its pages are the site's, with no repeats:
 - Its lines' counts add up to its number of pages, and some line stands for each of those.
 - No line stands for a listed page that's outside the block.
 - A folder's count is the number of listed pages that it holds, and is at least three.
 
-What's proved of the counts and the exit code holds with or without `--brief`. That the report passes on the right blocks, that a folder or a whole site gets its line whenever it should, which of two nested folders is shown, the lines' order and wording, and that nothing else in the report changes are only tested, against the slow model among others.
+What's proved of the counts and the exit code holds with or without `--brief`. It's only tested that each block is given the right pages, that a folder or a whole site gets its line whenever it should, and that nothing else in the report changes. So are the lines' order, and which of two nested folders is shown.
 
-**Hidden sites.** Proved: a crawler's rules count as hiding the site exactly when they close every listed page, and no Disallow among them matches more pages than the one that's named. Which crawlers are looked at, and dropping the warning where that's expected, are only tested.
+**Hidden sites.** Proved: a crawler's rules count as hiding the site exactly when they close every listed page, and no Disallow among them matches more pages than the one that's named. It's only tested that this check is made for the right crawlers, that it leads to a warning, and that the warning is dropped where the site is expected closed.
 
 **Large files.** Proved: a robots file gets the size warning exactly when it has more than 512,000 bytes. That it comes once, and on which line, is only tested.
 
 **Finding sites, and exit codes (6 to 8, and 10).** Proved, once the command line has been accepted:
 - If a `--expect` file is refused, no site is audited. Otherwise every named folder is searched, and every site that's found is tried, whatever became of the others. In a folder of sites, only plain files and hidden names are left out.
-- Inside a site, at any depth, each folder that has one of the three files is found, unless it's hidden or is the site itself. One that can't be listed counts as unreadable.
+- Each folder directly inside a site is found if it has one of the three files, unless it's hidden or is a link to the site itself. The same goes for the sites found that way, and so on down. **A folder with none of the three isn't searched,** so acme/subdomains/shop is missed if acme/subdomains has none. A folder that can't be listed counts as unreadable.
 - A site is only audited if its own three files were read, and no listed page is dropped but a repeat or /robots.txt.
-- The code is 2 exactly when a `--expect` file was refused, a folder or a site was found unreadable, or the report couldn't be written. A closed pipe ends the run before that's decided.
+- The code is 2 exactly when a `--expect` file was refused, a folder or a site was found unreadable, or writing the report was seen to fail. A closed pipe ends the run before that's decided.
 - Otherwise, without `--expect`, it's 0 exactly when no proposed file has a warning, and no listed page changes its verdict for any crawler at all, or with `--crawler`, for any that was chosen.
 - With `--expect`, it's 0 exactly when no proposed file has a warning, each line of a site's own file matches a listed page, and for those same crawlers, every listed page gets its expected verdict, or keeps its old one if it has no expectation.
 
-The order of the sites, the search behind a link, and rules 7 and 8 are only tested. Which lines get a warning, that sound files are accepted, and that UTF-16 is refused are only tested too.
+The order of the sites, the search behind a link, and rules 7 and 8 are only tested. So are choosing which lines get a warning, accepting sound files, refusing UTF-16, and noticing that the report couldn't be written.
 
 **Checked at run time.** Some indexes and sums are checked as the program runs, and so is finding the User-agent line to print beside a rule. If a check failed, the audit would stop with code 101. That none does is only tested, on garbled files among others.
