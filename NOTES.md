@@ -1,8 +1,5 @@
 # Notes
 
-## Open questions
-- With `--brief`, may a folder get a line if only some of its listed pages are in the block? The ticket doesn't say. Here it may not, since "everything under" would then be false (rule 14). So one page that stays open leaves its neighbors listed one by one, though a folder among them can still get a line.
-
 ## Rules that must always hold
 1. The longest matching rule wins, and allow wins a tie, whatever order the lines are in.
 2. A crawler with its own group never inherits the general group's rules.
