@@ -300,3 +300,45 @@ test "a hidden site is still warned of if only some pages are expected closed" w
     }
   })
 }
+
+test "a # in an expectation's path doesn't pass a site that's wholly hidden" with scenarios {
+  on_machine(() => {
+    write_file("policy.txt", "# the admin screens\nclosed * /#/admin\n")
+    write_site(
+      "acme",
+      "User-agent: *\nDisallow:\n",
+      "User-agent: *\nDisallow: /#/admin\n",
+      "/\n/shop\n/about\n",
+    )
+    expect run_command("acme --expect policy.txt") == CommandResult {
+      exit_code: 2,
+      stderr: "robots-audit: policy.txt: line 2: a # only starts a comment at the start of a line, or after a space or tab. In a path, write %23\n",
+    }
+  })
+}
+
+test "a site's own file is refused for a # in a path, but not for %23 or a comment" with scenarios {
+  on_machine(() => {
+    write_file("none.txt", "")
+    write_site("clients/a", "", "User-agent: *\nDisallow: /#/admin\n", "/\n/shop\n")
+    write_file("clients/a/expect.txt", "closed * /#/admin\n")
+    write_site(
+      "clients/b",
+      "",
+      "User-agent: *\nDisallow: /c%23/#the course\n",
+      "/\n/c%23/intro#top\n",
+    )
+    write_file("clients/b/expect.txt", "#c#\nclosed * /c%23/\t#see issue#4\n")
+    result = run_command("clients --expect none.txt")
+    expect result.exit_code == 2
+    expect result.stderr.starts_with("robots-audit: clients/a/expect.txt: line 1: a # only starts")
+    expect result.stdout == """
+      clients/b (2 pages)
+        1 verdict changed as expected
+
+      1 site audited: 1 verdict changed (1 closed, 0 opened), 0 warnings in proposed files. 1 couldn't be read.
+      Expected changes: 1. Other changes: 0. Unmet expectations: 0.
+
+      """
+  })
+}
