@@ -57,3 +57,18 @@ test "the last line that covers the page and the crawler decides, whatever its l
   expect deciding_line(file, "b", "/shop") == 2
   expect deciding_line(file, each("a", "b", "*"), "/") is none
 }
+
+test "a # never cuts a word short, so a line means what its whole words say" {
+  scraps = ["", "#", " ", "\t", "\u{c}", "\u{a0}", "/b", "%23"]
+  line = each("closed a /", "closed a", "closed", "") + each(scraps) + each(scraps) + each(scraps)
+  var words = line.trim().split_in(ascii_set(" \t")).filter(word => not word.is_empty())
+  words.truncate(words.find_where(word => word.starts_with("#")) else words.size)
+  parsed = parse_policy(line) catch _ {
+    // The comment isn't what's wrong with it.
+    expect words.any(word => word.has('#')) or parse_policy(words.join(" ")) fails BadLine { .. }
+    return
+  }
+
+  expect words.all(word => not word.has('#'))
+  expect parsed == parse_policy(words.join(" "))
+}
