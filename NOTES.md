@@ -16,6 +16,7 @@
 13. In each block, the lines account for exactly as many pages as its heading says.
 14. A block says `everything under` a folder only if it has every listed page that the folder holds, and `every listed page` only if it has all of the site's.
 15. `--brief` alters only the lists of pages, and never a heading, a count, a warning, the summary or the exit code. Without it, each page of a block has its own line.
+16. An expectation never covers more pages because a `#` cut its path short.
 
 ## Other rules
 Where SPEC.md is silent, the program follows RFC 9309.
@@ -43,7 +44,7 @@ Where SPEC.md is silent, the program follows RFC 9309.
 - A link to a site is audited under the link's path as well, but a site's link to itself is skipped. If several paths lead to one link, the sites behind it are reported under the first.
 - A crawler that an expectation names is compared and counted by itself, even if that line matches no page. The report's `*` stands for the rest, so only lines with `*` apply to it. That goes for `--crawler '*'` and the warning about `*` too.
 - A change that contradicts its expectation is listed and counted twice: as a change, and as unmet.
-- An expectation's path needn't be UTF-8, as a rule's needn't, and a `#` anywhere starts a comment.
+- An expectation's path needn't be UTF-8, as a rule's needn't.
 - A line of a site's own file matches a page even if later lines override it. One for /robots.txt matches none, since that page is left out.
 - An expect.txt that's a folder, or a link that can't be followed, is present, so with `--expect` its site is unreadable. An expect.txt in a folder of sites isn't read.
 - Only the first fault in the `--expect` FILEs is reported.

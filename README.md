@@ -72,6 +72,8 @@ Blank lines and `#` comments are skipped. Every other line has `open` or `closed
     open Googlebot /shop/
     closed * /*.pdf$
 
+A comment starts only at the start of a line, or after a space or tab. A line whose first `#` is anywhere else is bad, so write `%23` in a path. In a robots file or a page list, any `#` starts a comment.
+
 With `--expect`, a site's own expect.txt is read too, for that site alone. To use only those, pass an empty file. For each page and crawler, the last line that covers both is its expectation, whatever its length. The files are taken in the order given, and then the site's own. The crawlers that they name are compared too, unless `--crawler` chooses others.
 
 - A change to the expected verdict is counted, as in `3 verdicts changed as expected`, but isn't listed.

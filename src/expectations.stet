@@ -21,24 +21,31 @@ pub data Source {
   is_own: Bool,  // it's one site's expect.txt, and not a file that all the sites share
 }
 
-pub data BadLine { number: Int, path_mistake: Mistake? = none }
+pub type Fault = wrong_words | misplaced_hash | bad_path(Mistake)
+pub data BadLine { number: Int, fault: Fault }
 
 pub fn BadLine.message(self) -> Text {
-  match @path_mistake {
-    some(mistake) =>
-      "line {@number}: a rule with this path would get a warning: {mistake.message()}"
-    none => "line {@number}: expected open or closed, crawlers' names joined by commas, and a path"
+  "line {@number}: " + match @fault {
+    :wrong_words => "expected open or closed, crawlers' names joined by commas, and a path"
+    :misplaced_hash => "a # only starts a comment at the start of a line, or after a space or tab. In a path, write %23"
+    :bad_path(mistake) => "a rule with this path would get a warning: {mistake.message()}"
   }
 }
 
+// In a rule, such a # starts a comment. Here that would leave a shorter path, which covers more.
+fn has_misplaced_hash(line: Line) -> Bool {
+  line.bytes.find('#') is some(at) and at > 0 and line.bytes[at - 1] is not ' ' | '\t'
+}
+
 fn Expectation.parse(line: Line, source: Source) -> Expectation {
-  bad_line = BadLine { number: line.number }
+  bad_line = BadLine { number: line.number, fault: :wrong_words }
+  if has_misplaced_hash(line) { fail BadLine { ..bad_line, fault: :misplaced_hash } }
   words = line.content().split_in(ascii_set(" \t")).filter(word => not word.is_empty())
   [first, names, path] = words else fail bad_line
   verdict = Verdict.from_name(first.utf8_lossy().lower_ascii()) else fail bad_line
   named = names.utf8_lossy().split(',').map(name => Crawler.read(name) else fail bad_line)
   if warnings.rule_path_mistake(path) is some(mistake) {
-    fail BadLine { ..bad_line, path_mistake: mistake }
+    fail BadLine { ..bad_line, fault: :bad_path(mistake) }
   }
 
   Expectation { verdict, crawlers: named, pattern: Pattern(path), source, line_number: line.number }

@@ -12,7 +12,7 @@ test "a line has a verdict in any case, names and a path, between spaces or tabs
 }
 
 test "a file may have blank lines, comments and any line ending, or nothing at all" {
-  parsed = parse_policy("\u{feff}# rollout\r\nopen a /a # why\r\rclosed b *b#c\n")
+  parsed = parse_policy("\u{feff}# rollout\r\nopen a /a # why\r\rclosed b *b\t#c\n")
   expect parsed.map(line => (line.place(), line.pattern))
     == [("policy.txt:2", Pattern("/a")), ("policy.txt:4", Pattern("*b"))]
   expect parse_policy(each("", "\n \t\n", "# closed * /")) == []
@@ -24,12 +24,12 @@ test "a path may be in Latin-1, as a rule's may" {
 
 test "a line without just three words, or with another verdict, is bad" {
   line = each("closed", "closed /", "closed a # /", "closed a / b", "closed\u{c}a /", "allow a /")
-  expect parse_policy("open * /\n{line}") fails BadLine { number: 2, path_mistake: none }
+  expect parse_policy("open * /\n{line}") fails BadLine { number: 2, fault: :wrong_words }
 }
 
 test "a name that --crawler would refuse is bad" {
   names = each("a, b", "a,", ",a", "a,,b", "a;b", "a/2.1", "a*", "**", "a.", "é", "*\u{c}a")
-  expect parse_policy("closed {names} /") fails BadLine { number: 1, path_mistake: none }
+  expect parse_policy("closed {names} /") fails BadLine { number: 1, fault: :wrong_words }
 }
 
 test "a path is bad exactly when a rule with it gets a warning" {
@@ -37,7 +37,7 @@ test "a path is bad exactly when a rule with it gets a warning" {
   path = each("/", "*", "a") + each(scraps) + each(scraps)
   mistake = warnings.find(lines.split("User-agent: *\nAllow: {path}")).first()?.mistake
   _ = parse_policy("open * {path}") catch bad_line {
-    expect mistake is not none and bad_line.path_mistake == mistake
+    expect mistake is some(warned) and bad_line.fault == :bad_path(warned)
     return
   }
 
