@@ -481,3 +481,54 @@ test "a folder is required" with scenarios {
     expect run_command("--help").stdout.contains("proposed.txt")
   })
 }
+
+test "a User-agent line that's run into a comment fails the audit" with scenarios {
+  run_in = "# END YOAST BLOCKUser-agent: Sogou web spider"
+  robots = "User-agent: *\nDisallow: /admin/\n{run_in}\nDisallow: /shop/\n"
+  expect_report(robots, robots, "/\n/shop/hats\n", exit_code: 1, stdout: """
+    s (2 pages)
+      no verdict changes
+      warning: old.txt:3  {run_in}
+        joined groups: this starts no group, so the rules below go to the group of line 1
+      warning: proposed.txt:3  {run_in}
+        joined groups: this starts no group, so the rules below go to the group of line 1
+
+    1 site audited: 0 verdicts changed (0 closed, 0 opened), 1 warning in proposed files.
+
+    """)
+}
+
+test "a run-in User-agent line is reported on any kind of line, and prose isn't" with scenarios {
+  proposed_text = """
+    User-agent: Googlebot # allow allUser-agent: Bad
+    Disallow: /a
+
+    User-agent: *
+    Disallow: /b
+    # END YOAST BLOCKuser-agent : GPTBot
+    Disallow: /c
+    # The User-agent: line says who is meant
+    Disallow: /d
+    # The "User-agent:" line says who is meant
+    Disallow: /e
+    Disallow: /f # old.User-agent: Sogou web spider
+    Disallow: /g
+    # ENDUser-agent: Sogou web spider
+    User-agent: CCBot
+    Disallow: /h
+
+    """
+  expect_report("", proposed_text, "/\n", exit_code: 1, stdout: """
+    s (1 page)
+      no verdict changes
+      warning: proposed.txt:1  User-agent: Googlebot # allow allUser-agent: Bad
+        joined groups: this starts no group, so the rules below go to the group of line 1
+      warning: proposed.txt:6  # END YOAST BLOCKuser-agent : GPTBot
+        joined groups: this starts no group, so the rules below go to the group of line 4
+      warning: proposed.txt:12  Disallow: /f # old.User-agent: Sogou web spider
+        joined groups: this starts no group, so the rules below go to the group of line 4
+
+    1 site audited: 0 verdicts changed (0 closed, 0 opened), 3 warnings in proposed files.
+
+    """)
+}
