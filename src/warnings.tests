@@ -214,6 +214,47 @@ test "two groups are reported as joined exactly when one's crawler gets the othe
     == is_joined
 }
 
+fn joined_lines(file: Str) -> List<Int> {
+  mistakes(file).filter_map(((at, mistake)) => if mistake is :joined_rules(_) { at } else { none })
+}
+
+test "a group that's appended to a comment is reported exactly when it has a rule of its own" {
+  above = "User-agent: a\n" + each("", "Disallow: /a\n", "\n")
+  start = each("", "User-agent: b ", "Allow: /b", "Sitemap: /map.xml ", "# User-agent: a ")
+  comment = each("# END", "#é.", "### END ###", "# see the User-agent: line of a")
+  agent = each("User-agent:", "USER-AGENT \t: ")
+  rests = [
+    ("\nDisallow: /c", true),
+    ("\n\nCrawl-delay: 1\n# why\nAllow:\nAllow: /c", true),
+    ("\n# User-agent: c\n# ENDUser-agent: d\nDisallow: /c", true),
+    ("\nUser-agent: c\nDisallow: /c", false),
+    ("\n# Disallow: /c", false),
+  ]
+
+  number = above.count("\n") + 1
+  for name in ["", "a", "*", "Sogou web spider", "b # why"] {
+    for (rest, has_rule) in rests {
+      found = joined_lines(above + start + comment + agent + name + rest)
+      expect found.count(at => at == number) == if has_rule { 1 } else { 0 }
+    }
+  }
+}
+
+test "a mention is taken for prose exactly when a blank or a quotation mark comes before it" {
+  for code in u8(1)..128 {
+    character = Char(code)
+    if character is '\n' | '\r' { continue }
+    file = "User-agent: a\nAllow: /\n# The{character}User-agent: line says who\nDisallow: /"
+    expect joined_lines(file).is_empty() == " \t\u{c}\"'`".has(code)
+  }
+}
+
+test "a line that's only commented out isn't taken for a run-in one" {
+  marker = each("#", "##", "# #", "#\t")
+  expect mistakes("User-agent: a\n{marker}User-agent: b\nDisallow: /") == []
+  expect mistakes_in("{marker}User-agent: *\nDisallow: /a") == []
+}
+
 test "two groups for the same crawler aren't reported as joined" {
   expect mistakes("User-agent: *\nCrawl-delay: 10\n\nUser-agent: *\nDisallow: /a") == []
   expect mistakes_in("# User-agent: *\nDisallow: /a") == []
