@@ -27,6 +27,7 @@ Where SPEC.md is silent, the program follows RFC 9309.
 - A name is the letters, digits, `-`, `_` and inner dots that a User-agent value starts with, so `Googlebot/2.1` is Googlebot.
 - Only an Allow or a Disallow, even an empty one, ends a group's list of crawlers. A blank line, Crawl-delay or Sitemap doesn't.
 - Groups are reported as joined if a blank line or another field (even one that's commented out), but no working rule, lies between two User-agent lines, or if rules follow a User-agent line that's misspelled, commented out or run into another line. They aren't if the later list, or the commented-out line, names every crawler of the earlier one.
+- A User-agent line is run into a comment if `User-agent` in any case, any blanks and a colon come straight after the comment's text, with no blank, `"`, `'` or backtick before them. The `#`s that start a comment aren't its text, and a no-break space is no blank here. Whatever its name and line, each is reported if a rule follows before the next working User-agent line. Before any group, the rule is reported instead.
 - There are also warnings for an unknown field, a missing colon, two fields on one line, a rule before any group, a path that can't match, and a name that's missing or only partly read. A version such as `/2.1` or `/v1.4`, or a final `*`, needs none.
 - A space, tab or no-break space in a rule's path is part of it, and gets a warning. In a path that isn't UTF-8, the byte A0 is a no-break space, as in Latin-1. A blank in a listed page gets no warning, so `/a 200` is one odd page.
 - A line gets only the first of these warnings that applies: two fields, a path that can't match, a blank, a `%` that begins no escape.

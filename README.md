@@ -113,6 +113,8 @@ It reads robots.txt as RFC 9309 describes, and NOTES.md has the details. A real 
 - A `*` may end inside an escape, so `Disallow: /*20` closes `/my page`, which is `/my%20page`.
 - Every listed page is judged by the site's own file, whatever its host. A path that's on two hosts is shown once.
 
+A User-agent line that's run into a comment, as in `# END BLOCKUser-agent: Sogou web spider`, is reported as joining groups. After a blank, such a line can't always be told from prose, so `# END BLOCK User-agent: Sogou web spider` gets no warning.
+
 ## What's proved, and what's tested
 The numbers are those of the rules in NOTES.md. Each proof covers every input, for a run that finishes.
 

@@ -41,8 +41,15 @@ pub fn split(file: [u8]) -> List<Line> {
   lines
 }
 
+const comment_marks = ascii_set("# \t")
+
 // The line without its comment.
 pub fn Line.content(self) -> [u8] { @bytes.cut('#').0.trim() }
+
+// The comment's text, without the #s and blanks that it starts with.
+pub fn Line.comment(self) -> [u8] {
+  @bytes[@bytes.skip(@bytes.find_or_end('#'), comment_marks)..]
+}
 
 // What comes before the colon, or none if there's no colon.
 pub fn Line.field_name(self) -> [u8]? {
@@ -60,6 +67,6 @@ pub fn Line.value(self) -> [u8] { (@content().cut(':').1 else []).trim() }
 
 // A field that's commented out, as it was before. Any other line is returned as it is.
 pub fn Line.uncommented(self) -> Line {
-  restored = Line { ..self, bytes: @bytes[@bytes.skip(0, ascii_set("# \t"))..] }
+  restored = Line { ..self, bytes: @bytes[@bytes.skip(0, comment_marks)..] }
   if restored.field() is none { self } else { restored }
 }

@@ -145,6 +145,18 @@ fn has_lost_agent(line: Line) -> Bool {
   lower.cut_bytes("user-agent:").1 is some(rest) and rest.cut('#').0.words().count() == 1
 }
 
+// True if a User-agent line comes straight after a comment's text, as when a group is appended to a
+// file with no final line ending. Prose has a blank or a quotation mark between them.
+fn has_agent_run_into_comment(line: Line) -> Bool {
+  lower = line.comment().lower_ascii()
+  any at, byte in lower {
+    byte == ':'
+      and lower[..at].trim_end().strip_suffix("user-agent")?.last() is some(before)
+      and not before.is_space()
+      and before is not '"' | '\'' | '`'
+  }
+}
+
 // True for a line that can stand in a list of crawlers without seeming to end it.
 fn continues_list(line: Line) -> Bool {
   restored = line.uncommented()
@@ -165,7 +177,10 @@ fn group_warnings(file: [Line]) -> List<Warning> {
   claim every warning in result { warning.mistake is not :oversized_file }
 
   var found = List<Warning>(), since = SinceAgent.rule
-  var agent_line_number: Int? = none, lost_agent: Line? = none
+  var agent_line_number: Int? = none
+
+  // These wait for a rule. Each run-in line is kept, but any other gives way to a later lost line.
+  var run_in_agents = List<Line>(), lost_agent: Line? = none
 
   // Joining does no harm if these crawlers are all named again, since their groups are combined.
   var keys_above = Set<Text>()
@@ -183,20 +198,28 @@ fn group_warnings(file: [Line]) -> List<Warning> {
 
         agent_line_number = line.number
         since = :only_comments
+        run_in_agents.clear()
         lost_agent = none
-        continue
       }
       some(:allow | :disallow) => {
-        match (agent_line_number, lost_agent.take()) {
-          (none, _) => found.push(Warning { line, mistake: :rule_without_group })
-          (some(above), some(lost)) =>
+        var waiting = replace(edit run_in_agents, [])
+        if lost_agent.take() is some(lost) { waiting.push(lost) }
+        match agent_line_number {
+          some(above) => for lost in waiting {
             found.push(Warning { line: lost, mistake: :joined_rules(above) })
-          else => {}
+          }
+          none => found.push(Warning { line, mistake: :rule_without_group })
         }
 
         since = :rule
       }
       else => if since is :only_comments and not continues_list(line) { since = :gap }
+    }
+
+    if has_agent_run_into_comment(line) {
+      run_in_agents.push(line)
+      lost_agent = none
+      continue
     }
 
     // Commenting out one name in a list of them moves no rules.
