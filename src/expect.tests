@@ -342,3 +342,14 @@ test "a site's own file is refused for a # in a path, but not for %23 or a comme
       """
   })
 }
+
+test "a . or .. folder makes an expectation bad" with scenarios {
+  on_machine(() => {
+    write_file("policy.txt", "open * /.well-known/\nclosed * /./admin/\n")
+    write_site("acme", "", "", "/\n/admin/x\n")
+    expect run_command("acme --expect policy.txt") == CommandResult {
+      exit_code: 2,
+      stderr: "robots-audit: policy.txt: line 2: a rule with this path would get a warning: the path has a . or .. folder, so it matches no page\n",
+    }
+  })
+}

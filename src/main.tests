@@ -532,3 +532,39 @@ test "a run-in User-agent line is reported on any kind of line, and prose isn't"
 
     """)
 }
+
+test "a rule with a . or .. folder gets a warning, unless a query could hold it" with scenarios {
+  proposed_text = """
+    User-agent: *
+    Disallow: /./admin/
+    Allow: /a/%2E%2e/my page
+    Disallow: /b/..$
+    Disallow: ./c/../d
+    Disallow: /.well-known/
+    Disallow: /e/..
+    Disallow: /f/.../
+    Disallow: /*/../q
+    Disallow: /s?p=/./
+
+    """
+  page_list = "/\n/admin/x\n/./admin/y\n/go?to=/../q\n"
+  expect_report("", proposed_text, page_list, exit_code: 1, stdout: """
+    s (4 pages)
+      * (every crawler that neither file names)
+        CLOSES 1 page because proposed.txt:9 now applies
+          was: no rule matches
+          now: proposed.txt:9  Disallow: /*/../q  (under User-agent: *, line 1)
+            /go?to=/../q
+      warning: proposed.txt:2  Disallow: /./admin/
+        the path has a . or .. folder, so it matches no page
+      warning: proposed.txt:3  Allow: /a/%2E%2e/my page
+        the path has a . or .. folder, so it matches no page
+      warning: proposed.txt:4  Disallow: /b/..$
+        the path has a . or .. folder, so it matches no page
+      warning: proposed.txt:5  Disallow: ./c/../d
+        the path doesn't start with / or *, so it matches no page
+
+    1 site audited: 1 verdict changed (1 closed, 0 opened), 4 warnings in proposed files.
+
+    """)
+}
