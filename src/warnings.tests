@@ -114,6 +114,31 @@ test "a % in a rule's path is reported exactly when two hex digits don't follow 
   expect messages_for("Sitemap: {path}") == []
 }
 
+// The start and then up to `count` scraps, in every order.
+fn paths_from(start: Str, scraps: [Str], count: Int) -> List<Text> {
+  if count == 0 { return [start] }
+  [copy start] + scraps.flat_map(scrap => paths_from(start + scrap, scraps, count - 1))
+}
+
+// A page that the rule matches, if any does. Each wildcard starts a query, where dots are kept.
+fn likeliest_page(rule_path: Str) -> Text {
+  (rule_path.strip_suffix("$") else rule_path + "x").replace("*", "x?")
+}
+
+test "a rule is said to match no page exactly when it can't match any" {
+  scraps = ["/", ".", "/.", "%2e", "%2F", "%2A", "%24", "%3F", "?", "*", "$"]
+  start = each("/", "/a/%2E", "*", ".", "%2F", "?", "$")
+  near_pages = pages.parse_list(paths_from("/", ["/", ".", "%2E", "?", "/./", "*"], 3).join("\n"))
+  for path in paths_from(start, scraps, 3) {
+    line = lines.split("Disallow: {path}")[0]
+    rule = Rule.parse(line) else panic("the line has a path")
+    can_match = near_pages.any(page => rule.matches(page.path))
+      or (Page.parse(likeliest_page(path)) is some(page) and rule.matches(page.path))
+    is_warned = messages_for(line.bytes).any(message => message.ends_with("it matches no page"))
+    expect (path, is_warned) == (path, not can_match)
+  }
+}
+
 const size_message = "the file is over 500 KiB, and some crawlers stop reading here"
 
 test "the line that holds byte 512,001 is reported, however the file is saved" {
