@@ -17,6 +17,7 @@
 14. A block says `everything under` a folder only if it has every listed page that the folder holds, and `every listed page` only if it has all of the site's.
 15. `--brief` alters only the lists of pages, and never a heading, a count, a warning, the summary or the exit code. Without it, each page of a block has its own line.
 16. An expectation never covers more pages because a `#` cut its path short.
+17. A rule that's said to match no page can't match any.
 
 ## Other rules
 Where SPEC.md is silent, the program follows RFC 9309.
@@ -30,7 +31,8 @@ Where SPEC.md is silent, the program follows RFC 9309.
 - A User-agent line is run into a comment if `User-agent` in any case, any blanks and a colon come straight after the comment's text, with no blank, `"`, `'` or backtick before them. The `#`s that start a comment aren't its text, and a no-break space is no blank here. Whatever its name and line, each is reported if a rule follows before the next working User-agent line. Before any group, the rule is reported instead.
 - There are also warnings for an unknown field, a missing colon, two fields on one line, a rule before any group, a path that can't match, and a name that's missing or only partly read. A version such as `/2.1` or `/v1.4`, or a final `*`, needs none.
 - A space, tab or no-break space in a rule's path is part of it, and gets a warning. In a path that isn't UTF-8, the byte A0 is a no-break space, as in Latin-1. A blank in a listed page gets no warning, so `/a 200` is one odd page.
-- A line gets only the first of these warnings that applies: two fields, a path that can't match, a blank, a `%` that begins no escape.
+- A path can't match if it doesn't start with `/` or `*`. Nor can it if the part before any `?` or `*` has `/./` or `/../`, or ends in `/.` or `/..` just before `?` or a final `$`. An escaped dot counts as a dot.
+- A line gets only the first of these warnings that applies: two fields, a path's wrong start, a `.` or `..` folder, a blank, a `%` that begins no escape.
 - A robots file of more than 512,000 bytes, counting any byte-order mark, gets one warning and is still judged whole. It's on the line that holds byte 512,001, after that line's other mistakes. A line's ending belongs to that line.
 - With no blank before it, `Host:` isn't taken for a second field. Nor is `Allow:` or `Sitemap:`, unless a blank, `/`, `*`, `http` or nothing follows it.
 - The warning that every listed page is closed comes after the other warnings. It's only for the proposed file, and only for `*`, Googlebot and Bingbot. It names the Disallow that matches the most pages, and the longest in a tie. It's dropped if every listed page is expected closed to that crawler, whatever `--crawler` says.

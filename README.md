@@ -1,6 +1,6 @@
 # robots-audit
 
-Shows which pages a proposed robots.txt edit would open or close to each crawler, across many sites, and which line is responsible. It also warns of misspelled fields, groups that were joined by accident, a blank or a `%` that begins no escape in a rule's path, a file over 500 KiB, and a site that's left wholly closed to search engines. Tell it what you expect, and it shows only what departs from that.
+Shows which pages a proposed robots.txt edit would open or close to each crawler, across many sites, and which line is responsible. It also warns of misspelled fields, groups that were joined by accident, a `.` or `..` folder, a blank or a `%` that begins no escape in a rule's path, a file over 500 KiB, and a site that's left wholly closed to search engines. Tell it what you expect, and it shows only what departs from that.
 
 ## Running it
 Give each site a folder with three files:

@@ -5,6 +5,7 @@ import ./escapes
 import ./expectations { Expectation, expects_all_closed }
 import ./lines { Field, Line }
 import ./pages { Page }
+import ./patterns { Pattern }
 import ./robots { Robots }
 import ./rules { Rule, closes, deciding_rule, verdict }
 import ./typos { nearest_field }
@@ -15,6 +16,7 @@ pub type Mistake =
   | unknown_field
   | two_fields
   | path_never_matches
+  | dot_folder
   | blank_in_path
   | stray_percent
   | no_name
@@ -34,6 +36,7 @@ pub fn Mistake.message(self) -> Text {
     :unknown_field => "unknown field, so the line is ignored"
     :two_fields => "two fields on one line, so the second is read as part of the first"
     :path_never_matches => "the path doesn't start with / or *, so it matches no page"
+    :dot_folder => "the path has a . or .. folder, so it matches no page"
     :blank_in_path => "the path has a blank, which is read as part of it"
     :stray_percent => "a % begins no escape, so it's read as %25"
     :no_name => "the line names no crawler"
@@ -106,8 +109,20 @@ fn has_blank(path: [u8]) -> Bool {
   if path.utf8() is none { path.has(0xa0) } else { path.contains("\u{a0}") }
 }
 
+// A page's dots are resolved, but not in its query, which a wildcard may reach into.
+fn has_dot_folder(path: [u8]) -> Bool {
+  pattern = Pattern(path)
+  (before_query, query) = pattern.prefix.cut('?')
+
+  // Otherwise a page may go on with the last name, as /..a does for /.. in a rule.
+  is_whole = query is not none or (pattern.is_anchored and pattern.pieces.is_empty())
+  names = before_query.split('/').list()
+  names[..names.size - if is_whole { 0 } else { 1 }].any(name => name == "." or name == "..")
+}
+
 fn path_mistake(path: [u8]) -> Mistake? {
   if path.first() is some(first) and first is not '/' | '*' { return :path_never_matches }
+  if has_dot_folder(path) { return :dot_folder }
   if has_blank(path) { return :blank_in_path }
   if escapes.has_stray_percent(path) { return :stray_percent }
   none

@@ -122,7 +122,8 @@ fn paths_from(start: Str, scraps: [Str], count: Int) -> List<Text> {
 
 // A page that the rule matches, if any does. Each wildcard starts a query, where dots are kept.
 fn likeliest_page(rule_path: Str) -> Text {
-  (rule_path.strip_suffix("$") else rule_path + "x").replace("*", "x?")
+  page = (rule_path.strip_suffix("$") else rule_path + "x").replace("*", "x?")
+  if rule_path.starts_with("*") { "/{page}" } else { page }
 }
 
 test "a rule is said to match no page exactly when it can't match any" {
