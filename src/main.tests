@@ -568,3 +568,13 @@ test "a rule with a . or .. folder gets a warning, unless a query could hold it"
 
     """)
 }
+
+test "a Latin-1 comment after a page doesn't stop the audit" with scenarios {
+  with_site("", "User-agent: *\nDisallow: /a\n", "", () => {
+    scenarios.write_file("sites/a/pages.txt", concat(["/\n/a # caf", [0xe9], "\n"]))
+    result = run_command("sites")
+    expect result.exit_code == 1 and result.stderr == ""
+    expect result.stdout.contains("CLOSES 1 page")
+    expect result.stdout.contains("\n        /a # caf\u{fffd}\n")
+  })
+}
