@@ -21,6 +21,18 @@ test "no comment changes how a line is read" (comment: Text) {
   expect path_of(line + each("", " ", "\t") + "#{comment}") == path_of(line)
 }
 
+fn paths_in(file: [u8]) -> List<List<u8>>? {
+  parse_list(file).map(page => page.path) catch _ { none }
+}
+
+test "no bytes after a # change which pages a list has, or whether it's refused" (drawn: List<u8>) {
+  comment = drawn.filter(byte => byte is not '\n' | '\r')
+  for start in ["", "/a", "/é ", "https://x.example", "/a?b\t", "about"] {
+    expect paths_in(concat(["/b\n{start}#", comment])) == paths_in("/b\n{start}")
+    expect paths_in(concat(["/b\n{start}", [0xe9, '#'], comment])) is none
+  }
+}
+
 test "dot segments are resolved in the path alone" {
   expect path_of("/a/../b/./c?d=/../e") == "/b/c?d=/../e"
 }
