@@ -39,7 +39,7 @@ Where SPEC.md is silent, the program follows RFC 9309.
 - Warnings are shown for both files, whatever `--crawler` says. Those in old.txt don't affect the exit code.
 - The rule that now decides a page is blamed if adding it alone would change the verdict, or if the edit's removals alone wouldn't. Otherwise the rule that used to decide is.
 - The summary counts a verdict for each page and crawler, so a page may count several times.
-- A page is judged by its path and query, with `.` and `..` resolved. Its scheme and host are ignored, and so is a fragment or comment, with the blanks before its `#`.
+- A page is judged by its path and query, with `.` and `..` resolved. Its scheme and host are ignored, and so is a fragment or comment, with the blanks before its `#`. What follows the `#` needn't be UTF-8, and a bad byte there is shown as U+FFFD.
 - A page that's listed twice is judged once, and /robots.txt is left out, since no rule applies to it.
 - A site can't be read if a file is missing or has a zero byte (as UTF-16 does), or if its page list is empty or has a line that isn't a page, such as a URL with a blank, comma or backslash in its host.
 - A named folder with none of the three files is a folder of sites, where only plain files and hidden names are skipped. A folder in it that has none of the three is reported as unreadable, and isn't searched, since that would break rule 7.

@@ -38,23 +38,22 @@ fn after_host(address: Str) -> Str? {
   rest[host_size..]
 }
 
-// Works out what a crawler would ask the server for.
-pub fn Page.parse(listed: Str) -> Page? {
-  address = listed.cut('#').0.trim_end()
+// Works out what a crawler would ask the server for. What follows a # needn't be UTF-8.
+pub fn Page.parse(listed: [u8]) -> Page? {
+  address = try listed.cut('#').0.trim_end().utf8()
   if address.bytes.any(byte => byte < ' ') { return none }
   (path, query) =
     (if address.starts_with("/") { address } else { try after_host(address) }).cut('?')
 
   var request = if path.is_empty() { "/" } else { url.remove_dot_segments(path) }
   if query is some(text) { request.add("?{text}") }
-  Page { listed, path: escapes.normalize(request) }
+  Page { listed: listed.utf8_lossy(), path: escapes.normalize(request) }
 }
 
 // True if the line's page is among those kept, or it has none that a rule could apply to.
 spec fn accounts_for(kept: [Page], line: lines.Line) -> Bool {
   if line.content().is_empty() { return true }
-  text = line.bytes.utf8() else return false
-  page = Page.parse(text) else return false
+  page = Page.parse(line.bytes) else return false
   page.path == "/robots.txt" or any other in kept { other.path == page.path }
 }
 
@@ -74,8 +73,7 @@ pub fn parse_list(file: [u8]) -> List<Page> {
     invariant every earlier in lines.split(file)[..done] { accounts_for(pages, earlier) }
 
     if line.content().is_empty() { continue }
-    text = line.bytes.utf8() else fail Problem.not_a_page(line.number)
-    page = Page.parse(text) else fail Problem.not_a_page(line.number)
+    page = Page.parse(line.bytes) else fail Problem.not_a_page(line.number)
 
     // No rule applies to /robots.txt itself.
     if page.path == "/robots.txt" or seen.has(page.path) { continue }
