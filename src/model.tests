@@ -460,6 +460,49 @@ test "the report has just the changes that the model finds, with the same lines"
   })
 }
 
+// The model judges each crawler by itself, so whatever the program shares between them has to leave
+// each with its own lines. Only long lists are worth sharing, so all are padded.
+test "crawlers with the same long lists get their own lines, whichever others are compared" (
+  old_rules: List<ModelRule>,
+  proposed_rules: List<ModelRule>,
+  odd_rule: ModelRule?,
+  expected: List<ModelRule>,
+  odd_expectation: ModelExpectation?,
+) with scenarios {
+  unused = ModelRule { allows: false, letters: [:b, :b, :b], is_anchored: true, is_escaped: false }
+  padding = List.filled(20, unused)
+  var site = ModelSite { before: [], after: [], pages: [] }, lines = List<ModelExpectation>()
+  for bot in Bot.all {
+    odd_rules: List<ModelRule> = if bot is :ant and odd_rule is some(rule) { [rule] } else { [] }
+    site.before += entries([Section { bot, rules: padding + old_rules, others: [] }])
+    site.after += entries([
+      Section { bot, rules: odd_rules + proposed_rules + padding, others: [] },
+    ])
+    if bot is :general { continue }
+    lines += (expected + padding).map(rule => ModelExpectation {
+      names: [Name { bot, is_upper: false }],
+      rule,
+    })
+  }
+
+  if odd_expectation is some(line) { lines.push(line) }
+  for index, line in lines {
+    site.expectations.push(Placed { line, place: "z.txt:{index + 1}" })
+  }
+
+  for letter in Letter.all {
+    site.pages.push(ModelPage { letters: [letter], is_escaped: false })
+  }
+
+  scenarios.run(program.main, autostart: false, () => {
+    site.write_files()
+    scenarios.write_file("z.txt", lines.map(line => line.text()).join("\n"))
+    for chosen in [List<Bot>(), [:anteater], [:general, :anteater, :ant]] {
+      site.check(chosen, "--expect z.txt")
+    }
+  })
+}
+
 // A page up to three folders deep, each of which is named either é or a.
 type Nesting = List<Bool> where it.size <= 3
 data NestedPage { folders: Nesting, name: Letter?, is_escaped: Bool }

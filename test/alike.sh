@@ -46,3 +46,21 @@ check 'shut out' '1,000,000. Other changes: 0. Unmet expectations: 0.' --expect 
 { agents '*' $bots; echo 'Disallow: /admin/'; } | tee site/old.txt > site/proposed.txt
 pages | sed 's/.*/open * &$/' > site/expect.txt
 check 'a line for each page' ' 0. Other changes: 0. Unmet expectations: 0.' --expect /dev/null
+rm site/expect.txt
+
+# They may get those rules from groups of their own, on different lines.
+for bot in '*' $bots; do agents "$bot"; many_rules | sed -n 1,600p; done > site/old.txt
+awk '{ print } /^User-agent/ { print "Allow: /" }' site/old.txt > site/proposed.txt
+check 'a group each' '(0 closed, 0 opened), 0 warnings in proposed files.'
+
+# They may share the rules of just one version, and each have an expectation of its own.
+{ agents '*'; many_rules; } > site/old.txt
+{ cat site/old.txt; for bot in $bots; do agents $bot; echo "Disallow: /$bot"; done; } > site/proposed.txt
+{ echo 'open * /'; for bot in $bots; do echo "closed $bot /$bot"; done; } > policy.txt
+check 'a rule each' ' 0. Other changes: 0. Unmet expectations: 0.' --expect policy.txt
+
+# Every rule may be replaced, and every change expected by a line of its own.
+{ agents '*' $bots; many_rules; } > site/old.txt
+{ agents '*' $bots; many_rules | sed 's/$/x/'; echo 'Disallow: /section-'; } > site/proposed.txt
+pages | sed 's/.*/closed * &$/' > site/expect.txt
+check 'a rewrite' '1,040,000. Other changes: 0. Unmet expectations: 0.' --expect /dev/null
