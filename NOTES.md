@@ -18,6 +18,7 @@
 15. `--brief` alters only the lists of pages, and never a heading, a count, a warning, the summary or the exit code. Without it, each page of a block has its own line.
 16. An expectation never covers more pages because a `#` cut its path short.
 17. A rule that's said to match no page can't match any.
+18. Each crawler's verdicts, responsible lines and expectations are the same whichever other crawlers are compared.
 
 ## Other rules
 Where SPEC.md is silent, the program follows RFC 9309.

@@ -1,5 +1,6 @@
 // Finds the pages whose verdict an edit changes for one crawler, and the rule that's responsible.
 
+import ./caches { Cache }
 import ./pages { Page }
 import ./rules { Directive, Rule, Verdict, closes, deciding_rule, verdict }
 
@@ -7,7 +8,13 @@ import ./rules { Directive, Rule, Verdict, closes, deciding_rule, verdict }
 pub type Cause = gained_rule | lost_rule
 
 // A page, and the rule that decides it before and after the edit.
-pub data Change { page: read Page, before: read Rule?, after: read Rule?, cause: Cause }
+pub data Change {
+  page: read Page,
+  page_index: Size,
+  before: read Rule?,
+  after: read Rule?,
+  cause: Cause,
+}
 
 pub fn Change.responsible_rule(self) -> read Rule? {
   match @cause {
@@ -57,33 +64,36 @@ fn kept_rules(old_rules: [Rule], proposed_rules: [Rule]) -> List<Rule> {
   proposed_rules.filter(rule => present.has(rule.directive))
 }
 
-// Returns none if the page's verdict stays the same.
-fn change_to(page: read Page, old_rules: [Rule], proposed_rules: [Rule], kept: [Rule]) -> Change? {
-  from page, old_rules, proposed_rules
-  proved require kept == shared_rules(old_rules, proposed_rules)
-  claim (result is none)
-    == (verdict(deciding_rule(old_rules, page.path))
-      == verdict(deciding_rule(proposed_rules, page.path)))
-  claim if result is some(change) {
-    change.page == page
-      and change.before == deciding_rule(old_rules, page.path)
-      and change.after == deciding_rule(proposed_rules, page.path)
-      and change.blames_an_edit(old_rules, proposed_rules)
-      and change.blame_matters(old_rules, proposed_rules)
-  }
-
-  before = deciding_rule(old_rules, page.path)
-  after = deciding_rule(proposed_rules, page.path)
-  if verdict(before) == verdict(after) { return none }
-
-  // If the removals alone would change the verdict, they're to blame, unless the new rule would
-  // have won without them.
-  is_gained = verdict(deciding_rule(kept, page.path)) == verdict(before)
+// Takes the rules that decide a page whose verdict changes: before the edit, after it, and with
+// only its removals. If those alone would change the verdict, they're to blame, unless the new rule
+// would have won without them.
+fn cause_of(before: read Rule?, after: read Rule?, with_removals: read Rule?) -> Cause {
+  is_gained = verdict(with_removals) == verdict(before)
     or (after is some(now) and before is some(was) and now.directive.outranks(was.directive))
-  Change { page, before, after, cause: if is_gained { :gained_rule } else { :lost_rule } }
+  if is_gained { :gained_rule } else { :lost_rule }
 }
 
-pub fn find(old_rules: [Rule], proposed_rules: [Rule], listed: [Page]) -> List<Change> {
+proof fn blame_is_sound(change: Change, old_rules: [Rule], proposed_rules: [Rule], kept: [Rule]) {
+  require kept == shared_rules(old_rules, proposed_rules)
+  require change.before == deciding_rule(old_rules, change.page.path)
+  require change.after == deciding_rule(proposed_rules, change.page.path)
+  require verdict(change.before) != verdict(change.after)
+  require change.cause
+    == cause_of(change.before, change.after, deciding_rule(kept, change.page.path))
+  claim change.blames_an_edit(old_rules, proposed_rules)
+  claim change.blame_matters(old_rules, proposed_rules)
+}
+
+pub fn find(
+  old_rules: [Rule],
+  proposed_rules: [Rule],
+  listed: [Page],
+  edit cache: Cache,
+) -> List<Change> {
+  from old_rules, proposed_rules, listed
+  proved require cache.listed == listed
+  claim cache.listed == listed
+
   // Every page whose verdict changes is found, once and in order, and no other is.
   claim result.map(change => change.page) == listed.filter(
     page => verdict(deciding_rule(old_rules, page.path))
@@ -91,7 +101,8 @@ pub fn find(old_rules: [Rule], proposed_rules: [Rule], listed: [Page]) -> List<C
   )
 
   claim every change in result {
-    change.before == deciding_rule(old_rules, change.page.path)
+    listed.get(change.page_index) == change.page
+      and change.before == deciding_rule(old_rules, change.page.path)
       and change.after == deciding_rule(proposed_rules, change.page.path)
   }
 
@@ -104,12 +115,20 @@ pub fn find(old_rules: [Rule], proposed_rules: [Rule], listed: [Page]) -> List<C
   claim every change in result { change.blames_an_edit(old_rules, proposed_rules) }
   claim every change in result { change.blame_matters(old_rules, proposed_rules) }
 
-  kept = kept_rules(old_rules, proposed_rules)
-  edited = missing_from(old_rules, proposed_rules) + missing_from(proposed_rules, old_rules)
+  gained_rules = missing_from(old_rules, proposed_rules)
+  lost_rules = missing_from(proposed_rules, old_rules)
+  if gained_rules.is_empty() and lost_rules.is_empty() { return [] }
+
+  common = kept_rules(old_rules, proposed_rules)
+  gained = cache.add(gained_rules)
+  lost = cache.add(lost_rules)
+  kept = cache.add(common)
+  old_version = cache.add(old_rules)
+  proposed = cache.add(proposed_rules)
   var found = List<Change>()
-  for page in listed {
+  for at, page in listed {
     // Most edits touch few rules, so this spares most pages from being matched against them all.
-    if not edited.any(rule => rule.matches(page.path)) {
+    if cache.deciding_rule(gained, at) is none and cache.deciding_rule(lost, at) is none {
       prove if deciding_rule(old_rules, page.path) is some(rule) {
         includes(proposed_rules, rule.directive)
       }
@@ -123,7 +142,13 @@ pub fn find(old_rules: [Rule], proposed_rules: [Rule], listed: [Page]) -> List<C
       continue
     }
 
-    if change_to(page, old_rules, proposed_rules, kept) is some(change) { found.push(change) }
+    before = cache.deciding_rule(old_version, at)
+    after = cache.deciding_rule(proposed, at)
+    if verdict(before) == verdict(after) { continue }
+    cause = cause_of(before, after, cache.deciding_rule(kept, at))
+    change = Change { page, page_index: at, before, after, cause }
+    proof blame_is_sound(change, old_rules, proposed_rules, common)
+    found.push(change)
   }
 
   found

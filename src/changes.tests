@@ -7,7 +7,8 @@ fn changes(old_text: Str, proposed_text: Str) -> List<Text> {
   listed = pages.parse_list("/\n/a\n/a/b")
   old_rules = parse_rules(old_text)
   proposed_rules = parse_rules(proposed_text)
-  find(old_rules, proposed_rules, listed).map(change => {
+  var cache = Cache(listed)
+  find(old_rules, proposed_rules, listed, edit cache).map(change => {
     rule = change.responsible_rule() else panic("no rule was blamed")
     "{change.page.listed} {verdict(change.after).name} {change.cause.name} {rule.line.number}"
   })

@@ -1,10 +1,11 @@
 // What the user expects of an edit, in lines such as `closed GPTBot,CCBot /`.
 
+import ./caches { Cache }
 import ./crawlers { Crawler }
 import ./lines { Line }
 import ./pages { Page }
 import ./patterns { Pattern }
-import ./rules { Rule, Verdict, closes, deciding_rule }
+import ./rules { Rule, Verdict, closes }
 import ./warnings { Mistake }
 
 pub data Expectation {
@@ -117,6 +118,30 @@ pub fn for_page(applying: [Expectation], path: [u8]) -> read Expectation? {
   applying.last_where(line => line.pattern.matches(path))
 }
 
+// One crawler's lines, and the position of the one that decides each of a site's pages.
+pub type Expected {
+  pub readonly applying: [Expectation],
+  pub readonly listed: [Page],
+  positions: List<Int?>,
+}
+  claim caches.are_last_matches(@positions, @applying.map(line => line.pattern), @listed)
+
+pub fn Expected.new(applying: [Expectation], listed: [Page], edit cache: Cache) -> Expected {
+  from applying, listed
+  proved require cache.listed == listed
+  claim cache.listed == listed, result.listed == listed, result.applying == applying
+
+  positions = cache.last_matches(applying.map(line => line.pattern))
+  Expected { applying, listed, positions }
+}
+
+pub fn Expected.of_page(self, page_index: Size) -> read Expectation? {
+  proved require page_index < @listed.size
+  claim result?.verdict == expected_verdict(@applying, @listed[page_index].path)
+
+  @applying[try @positions[page_index]]
+}
+
 spec fn Expectation.covers(self, key: Str, path: [u8]) -> Bool {
   (@names("*") or @names(key)) and @pattern.describes(path)
 }
@@ -140,14 +165,19 @@ pub spec fn is_unmet(applying: [Expectation], proposed_rules: [Rule], page: Page
     and (expected is :closed) != closes(proposed_rules, page.path)
 }
 
-pub fn find_unmet(applying: [Expectation], proposed_rules: [Rule], listed: [Page]) -> List<Unmet> {
+pub fn find_unmet(expected: Expected, proposed_rules: [Rule], edit cache: Cache) -> List<Unmet> {
+  from expected, proposed_rules
+  proved require cache.listed == expected.listed
+  claim cache.listed == old cache.listed
   claim result.map(unmet => unmet.page)
-    == listed.filter(page => is_unmet(applying, proposed_rules, page))
+    == expected.listed.filter(page => is_unmet(expected.applying, proposed_rules, page))
 
+  if expected.applying.is_empty() { return [] }
+  proposed = cache.add(proposed_rules)
   var found = List<Unmet>()
-  for page in listed {
-    expectation = for_page(applying, page.path) else continue
-    deciding = deciding_rule(proposed_rules, page.path)
+  for at, page in expected.listed {
+    expectation = expected.of_page(at) else continue
+    deciding = cache.deciding_rule(proposed, at)
     if rules.verdict(deciding) != expectation.verdict {
       found.push(Unmet { page, expectation, deciding })
     }

@@ -1,9 +1,10 @@
 // Audits a site and prints what it finds, a crawler at a time.
 
 import printf
+import ./caches { Cache }
 import ./changes { Cause, Change }
 import ./crawlers { Crawler }
-import ./expectations { Expectation, Unmet, expected_verdict, for_key }
+import ./expectations { Expectation, Expected, Unmet, expected_verdict, for_key }
 import ./lines { Line }
 import ./outlines { Outline }
 import ./pages { Page }
@@ -244,8 +245,10 @@ proof fn count_of_filter(listed: [Page], is_kept: fn(Page) -> Bool, is_counted: 
   }
 }
 
-fn is_expected(change: Change, applying: [Expectation]) -> Bool {
-  expectations.for_page(applying, change.page.path)?.verdict == verdict(change.after)
+fn is_expected(change: Change, expected: Expected) -> Bool {
+  proved require change.page_index < expected.listed.size
+
+  expected.of_page(change.page_index)?.verdict == verdict(change.after)
 }
 
 // Counts one crawler's changes, and prints what departs from its expectations. Returns true if a
@@ -255,8 +258,11 @@ fn Edit.compare(
   crawler: Crawler,
   listed: [Page],
   outline: Outline?,
+  edit cache: Cache,
   edit totals: Totals,
 ) -> Bool {
+  proved require cache.listed == listed
+  claim cache.listed == listed
   claim result == @affects(crawler.key, listed)
   claim totals.opened
     == old totals.opened + listed.count(
@@ -276,9 +282,12 @@ fn Edit.compare(
       + listed.count(page => @flips(crawler.key, page) and not @meets(crawler.key, page))
   claim Edit.print_changes.calls.size == 1
   claim before Edit.print_changes(_, _, shown, _) {
-    shown
-      == changes.find(@before.robots.rules_for(crawler), @after.robots.rules_for(crawler), listed)
-        .filter(change => not @meets(crawler.key, change.page))
+    any changes.find(old_version, new_version, judged, _) returned all {
+      old_version == @before.robots.rules_for(crawler)
+        and new_version == @after.robots.rules_for(crawler)
+        and judged == listed
+        and shown == all.filter(change => not @meets(crawler.key, change.page))
+    }
   }
 
   claim totals.unmet == old totals.unmet + listed.count(page => @contradicts(crawler.key, page))
@@ -286,9 +295,10 @@ fn Edit.compare(
 
   old_rules = @before.robots.rules_for(crawler)
   proposed_rules = @after.robots.rules_for(crawler)
-  found = changes.find(old_rules, proposed_rules, listed)
+  found = changes.find(old_rules, proposed_rules, listed, edit cache)
   applying = expectations.for_crawler(@expectations, crawler)
-  unexpected = found.filter(change => not is_expected(change, applying))
+  expected = Expected(applying, listed, edit cache)
+  unexpected = found.filter(change => not is_expected(change, expected))
   spec changed_pages = found.map(change => change.page)
   prove changed_pages == listed.filter(page => @flips(crawler.key, page))
   prove unexpected == found.filter(change => not @meets(crawler.key, change.page))
@@ -309,7 +319,7 @@ fn Edit.compare(
   prove found.size - unexpected.size
     == listed.count(page => @flips(crawler.key, page) and @meets(crawler.key, page))
 
-  unmet = expectations.find_unmet(applying, proposed_rules, listed)
+  unmet = expectations.find_unmet(expected, proposed_rules, edit cache)
   if unexpected.size > 0 or unmet.size > 0 { print(1, @heading(crawler)) }
   @print_changes(crawler, unexpected, outline)
   @print_unmet(crawler, unmet, outline)
@@ -376,7 +386,7 @@ pub fn audit(name: Str, site: Site, chosen: [Crawler], is_brief: Bool, edit tota
   proposal = Edit(site)
   outline = if is_brief { Outline(site.pages) } else { none }
   print(0, "{name} ({site.pages.size.with_noun("page", "pages")})")
-  var has_changes = false
+  var has_changes = false, cache = Cache(site.pages)
   expected_elsewhere = totals.expected_changes
   compared = if chosen.is_empty() { proposal.crawlers() } else { crawlers.without_repeats(chosen) }
   prove has_changed_verdict(site, chosen)
@@ -397,7 +407,9 @@ pub fn audit(name: Str, site: Site, chosen: [Crawler], is_brief: Bool, edit tota
     invariant (totals.departures() > (old totals).departures())
       == any earlier in compared[..done] { proposal.departs(earlier.key, site.pages) }
 
-    if proposal.compare(crawler, site.pages, outline, edit totals) { has_changes = true }
+    if proposal.compare(crawler, site.pages, outline, edit cache, edit totals) {
+      has_changes = true
+    }
   }
 
   if not has_changes { print(1, "no verdict changes") }

@@ -56,8 +56,38 @@ pub spec fn closes(rules: [Rule], path: [u8]) -> Bool {
   }
 }
 
-// Of several rules that rank the same, this returns the first.
-pub fn deciding_rule(rules: [Rule], path: [u8]) -> read Rule? {
+// True if the position is that of the highest-ranking match, and the first of several that rank the
+// same, or is none because nothing matches.
+pub spec fn decides(directives: [Directive], path: [u8], position: Int?) -> Bool {
+  at = position else return every directive in directives { not directive.pattern.describes(path) }
+  0 <= at < directives.size
+    and directives[at].pattern.describes(path)
+    and every other in 0..directives.size {
+      if directives[other].pattern.describes(path) {
+        if other < at {
+          directives[at].outranks(directives[other])
+        } else {
+          not directives[other].outranks(directives[at])
+        }
+      }
+    }
+}
+
+// This and `deciding_rule` are inlined, since calls would take most of the time for a short list.
+pub inline fn deciding_position(rules: [Rule], path: [u8]) -> Size? {
+  claim decides(rules.map(rule => rule.directive), path, result)
+
+  var best: Size? = none
+  for index, rule in rules {
+    if not rule.matches(path) { continue }
+    if best is some(at) and not rule.directive.outranks(rules[at].directive) { continue }
+    best = index
+  }
+
+  best
+}
+
+pub inline fn deciding_rule(rules: [Rule], path: [u8]) -> read Rule? {
   claim (result is none) == every rule in rules { not rule.directive.pattern.describes(path) }
   claim if result is some(winner) {
     rules.has(winner) and winner.directive.pattern.describes(path)
@@ -78,14 +108,7 @@ pub fn deciding_rule(rules: [Rule], path: [u8]) -> read Rule? {
 
   claim (verdict(result) is :closed) == closes(rules, path)
 
-  var best: Size? = none
-  for index, rule in rules {
-    if not rule.matches(path) { continue }
-    if best is some(at) and not rule.directive.outranks(rules[at].directive) { continue }
-    best = index
-  }
-
-  rules[try best]
+  rules[try deciding_position(rules, path)]
 }
 
 // A page that no rule matches is open.
