@@ -84,6 +84,18 @@ proof fn blame_is_sound(change: Change, old_rules: [Rule], proposed_rules: [Rule
   claim change.blame_matters(old_rules, proposed_rules)
 }
 
+proof fn untouched_page_keeps_its_verdict(old_rules: [Rule], proposed_rules: [Rule], path: [u8]) {
+  require every rule in old_rules {
+    includes(proposed_rules, rule.directive) or not rule.directive.pattern.describes(path)
+  }
+
+  require every rule in proposed_rules {
+    includes(old_rules, rule.directive) or not rule.directive.pattern.describes(path)
+  }
+
+  claim closes(old_rules, path) == closes(proposed_rules, path)
+}
+
 pub fn find(
   old_rules: [Rule],
   proposed_rules: [Rule],
@@ -117,7 +129,15 @@ pub fn find(
 
   gained_rules = missing_from(old_rules, proposed_rules)
   lost_rules = missing_from(proposed_rules, old_rules)
-  if gained_rules.is_empty() and lost_rules.is_empty() { return [] }
+  if gained_rules.is_empty() and lost_rules.is_empty() {
+    prove every page in listed {
+      closes(old_rules, page.path) == closes(proposed_rules, page.path)
+    } by {
+      untouched_page_keeps_its_verdict(old_rules, proposed_rules, page.path)
+    }
+
+    return []
+  }
 
   common = kept_rules(old_rules, proposed_rules)
   gained = cache.add(gained_rules)
@@ -129,16 +149,7 @@ pub fn find(
   for at, page in listed {
     // Most edits touch few rules, so this spares most pages from being matched against them all.
     if cache.deciding_rule(gained, at) is none and cache.deciding_rule(lost, at) is none {
-      prove if deciding_rule(old_rules, page.path) is some(rule) {
-        includes(proposed_rules, rule.directive)
-      }
-
-      prove if deciding_rule(proposed_rules, page.path) is some(rule) {
-        includes(old_rules, rule.directive)
-      }
-
-      prove verdict(deciding_rule(old_rules, page.path))
-        == verdict(deciding_rule(proposed_rules, page.path))
+      proof untouched_page_keeps_its_verdict(old_rules, proposed_rules, page.path)
       continue
     }
 

@@ -137,6 +137,7 @@ pub fn Expected.new(applying: [Expectation], listed: [Page], edit cache: Cache) 
 
 pub fn Expected.of_page(self, page_index: Size) -> read Expectation? {
   proved require page_index < @listed.size
+  claim result == for_page(@applying, @listed[page_index].path)
   claim result?.verdict == expected_verdict(@applying, @listed[page_index].path)
 
   @applying[try @positions[page_index]]

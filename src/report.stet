@@ -245,10 +245,41 @@ proof fn count_of_filter(listed: [Page], is_kept: fn(Page) -> Bool, is_counted: 
   }
 }
 
-fn is_expected(change: Change, expected: Expected) -> Bool {
-  proved require change.page_index < expected.listed.size
+proof fn Edit.changes_add_up(
+  self,
+  key: Str,
+  listed: [Page],
+  found: [Change],
+  unexpected: [Change],
+) {
+  require found.map(change => change.page) == listed.filter(page => @flips(key, page))
+  require unexpected == found.filter(change => not @meets(key, change.page))
+  claim unexpected.size == listed.count(page => @flips(key, page) and not @meets(key, page))
+  claim found.size - unexpected.size
+    == listed.count(page => @flips(key, page) and @meets(key, page))
 
-  expected.of_page(change.page_index)?.verdict == verdict(change.after)
+  changed_pages = found.map(change => change.page)
+  count_of_filter(listed, page => @flips(key, page), page => @meets(key, page))
+  count_of_filter(listed, page => @flips(key, page), page => not @meets(key, page))
+  prove unexpected.size == changed_pages.count(page => not @meets(key, page))
+  prove found.size - unexpected.size == changed_pages.count(page => @meets(key, page))
+}
+
+fn unexpected_changes(found: [Change], expected: Expected) -> List<Change> {
+  from found
+  proved require every change in found { expected.listed.get(change.page_index) == change.page }
+  claim result == found.filter(
+    change => expected_verdict(expected.applying, change.page.path) != verdict(change.after)
+  )
+
+  var unexpected = List<Change>()
+  for change in found {
+    if expected.of_page(change.page_index)?.verdict != verdict(change.after) {
+      unexpected.push(change)
+    }
+  }
+
+  unexpected
 }
 
 // Counts one crawler's changes, and prints what departs from its expectations. Returns true if a
@@ -298,26 +329,10 @@ fn Edit.compare(
   found = changes.find(old_rules, proposed_rules, listed, edit cache)
   applying = expectations.for_crawler(@expectations, crawler)
   expected = Expected(applying, listed, edit cache)
-  unexpected = found.filter(change => not is_expected(change, expected))
-  spec changed_pages = found.map(change => change.page)
-  prove changed_pages == listed.filter(page => @flips(crawler.key, page))
+  unexpected = unexpected_changes(found, expected)
+  prove found.map(change => change.page) == listed.filter(page => @flips(crawler.key, page))
   prove unexpected == found.filter(change => not @meets(crawler.key, change.page))
-  proof count_of_filter(
-    listed,
-    page => @flips(crawler.key, page),
-    page => @meets(crawler.key, page),
-  )
-  proof count_of_filter(
-    listed,
-    page => @flips(crawler.key, page),
-    page => not @meets(crawler.key, page),
-  )
-  prove unexpected.size == changed_pages.count(page => not @meets(crawler.key, page))
-  prove found.size - unexpected.size == changed_pages.count(page => @meets(crawler.key, page))
-  prove unexpected.size
-    == listed.count(page => @flips(crawler.key, page) and not @meets(crawler.key, page))
-  prove found.size - unexpected.size
-    == listed.count(page => @flips(crawler.key, page) and @meets(crawler.key, page))
+  proof @changes_add_up(crawler.key, listed, found, unexpected)
 
   unmet = expectations.find_unmet(expected, proposed_rules, edit cache)
   if unexpected.size > 0 or unmet.size > 0 { print(1, @heading(crawler)) }
