@@ -4,7 +4,6 @@
 
 import ./pages { Page }
 import ./patterns { Pattern }
-import ./patterns { Pattern }
 import ./rules { Directive, Rule, decides, deciding_position, deciding_rule }
 
 // A shorter list is quick to match again, and a file may have thousands of them.
@@ -41,7 +40,7 @@ pub type Cache {
 
 pub fn Cache.new(listed: [Page]) -> Cache { Cache { listed, by_rules: Map(), by_patterns: Map() } }
 
-// A crawler's rules, and the entry that has their answers if they're long enough to get one.
+// A crawler's rules, and the position of their answers in the cache, unless the list is short.
 pub type CachedRules { pub readonly rules: [Rule], slot: Int? }
 
 pub spec fn Cache.knows(self, cached: CachedRules) -> Bool {
