@@ -59,7 +59,9 @@ Without `--crawler`, it compares every crawler that either file names, and `*` f
 
 If a pipe's reader stops early, as `| head` does, the audit ends quietly with 141.
 
-It only reads the folders and files that you name, and fetches nothing. Eighty sites, each with 10,000 pages, 1,000 rules and a small edit, take about a second.
+It only reads the folders and files that you name, and fetches nothing.
+
+Eighty sites, each with 10,000 pages and 1,000 rules, take a second or two if the edited rules match few pages. If they match every page, as `Allow: /` does, it's about 10 seconds. Crawlers that have the same rules in the same order share that work, even from separate groups. Each different list of rules takes its own time, and a few bytes of memory for each page.
 
 ## Checking an edit against expectations
 Write what you expect in a file, and pass it with `--expect`, which can be repeated:
@@ -87,7 +89,7 @@ The summary gains a line, in which an unmet page counts once for each crawler:
 
 Exit code 1 then means an unexpected change, an unmet expectation or a proposed file's warning. A line of any other form is bad, as is a path that would get a warning in a rule. If a `--expect` file is bad or can't be read, there's no report, and the code is 2. If a site's own is, that site is unreadable.
 
-Shutting 25 crawlers out of those eighty sites changes 20 million verdicts, and checking them takes about 15 seconds.
+Shutting 25 crawlers out of those eighty sites changes 20 million verdicts, and checking them takes about 5 seconds. An expect.txt with a line for each page takes about 15, and more if crawlers' expectations differ, since they only share the work for the same list of paths.
 
 ## Showing a folder as one line
 `--brief` shortens the list of pages in each OPENS, CLOSES and UNMET block, and changes nothing else. It works with `--crawler` and `--expect`.
@@ -146,7 +148,9 @@ Preparing a listed page is only tested: that its host is dropped, its `.` and `.
 - For each crawler that's compared, a change is counted as expected exactly when it gives the page its expected verdict. The other changes are passed on to be printed, with the verdicts and the blame that they'd have with no expectations.
 - For each such crawler, a page is counted as unmet exactly when its proposed verdict contradicts its expectation.
 
-It's only tested that the `--expect` files and their lines stay in order, that those lines needn't match a page, that a bad line is refused, and that the right lines are shown beside an unmet page.
+It's only tested that the `--expect` files and their lines stay in order, that those lines needn't match a page, that a bad line is refused, that a `#` never cuts a path short (16), and that the right lines are shown beside an unmet page.
+
+**Crawlers with the same rules (18).** Proved: whichever crawlers came before, the rule and the expectation that decide a page are the ones that this crawler's own lines give when they're matched afresh. That sharing saves time is only tested.
 
 **Shortened lists (13 to 15).** Proved for each block that `--brief` shortens, provided that its pages are the site's, with no repeats:
 - Its lines' counts add up to its number of pages, and some line stands for each of those.
@@ -167,6 +171,6 @@ What's proved of the counts and the exit code holds with or without `--brief`. I
 - Otherwise, without `--expect`, it's 0 exactly when no proposed file has a warning, and no listed page changes its verdict for any crawler at all, or with `--crawler`, for any that was chosen.
 - With `--expect`, it's 0 exactly when no proposed file has a warning, each line of a site's own file matches a listed page, and for those same crawlers, every listed page gets its expected verdict, or keeps its old one if it has no expectation.
 
-The order of the sites, the search behind a link, and rules 7 and 8 are only tested. So are choosing which lines get a warning, accepting sound files, refusing UTF-16, and noticing that the report couldn't be written.
+The order of the sites, the search behind a link, and rules 7 and 8 are only tested. So are choosing which lines get a warning, that a rule said to match no page can't match any (17), accepting sound files, refusing UTF-16, and noticing that the report couldn't be written.
 
 **Checked at run time.** Some indexes and sums are checked as the program runs, and so is finding the User-agent line to print beside a rule. If a check failed, the audit would stop with code 101. That none does is only tested, on garbled files among others.
