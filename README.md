@@ -129,7 +129,7 @@ These jobs are only tested, and the rules below depend on them:
 - A crawler that's named gets the rules of every group that names it, and no others. Any other crawler gets those of every `*` group.
 - A page is closed exactly when one of those is a matching Disallow that's longer than every matching Allow.
 
-**Wildcards and escapes (1, 4 and 9).** Paths are normalized, which gives each character one spelling. Proved, starting from a rule's path as it's written:
+**Wildcards and escapes (1 and 4).** Paths are normalized, which gives each character one spelling. Proved, starting from a rule's path as it's written:
 - A rule matches exactly when its wildcards can be filled in to give the start of the page's normalized path, or all of it if the rule ends in `$`. Its length is that of its normalized spelling.
 - Writing a character plainly or escaped, in a rule or a page's path, changes neither the match nor the length. That includes writing `%25` for a `%` that begins no escape. The exceptions are reserved characters, and a rule's `*` and final `$`.
 - Paths with different characters stay different when they're normalized.
@@ -142,17 +142,17 @@ Preparing a listed page is only tested: that its host is dropped, its `.` and `.
 - The rule that's blamed decides that page in one version, and the crawler doesn't have it in the other. That a respelled rule counts as the same one is only tested.
 - If a lost rule is blamed, putting it back would undo the change. If a new one is, it would make the change by itself, or else taking out the new rules would undo it.
 
-**Expectations (5, 11 and 12).** Proved:
+**Expectations (5 and 10).** Proved:
 - Every line of every `--expect` file reaches each site that's audited, followed by those of its own expect.txt if it has one. Without `--expect`, a site has no expectations.
 - A page's expected verdict is that of the last of those lines that covers it and the crawler.
 - For each crawler that's compared, a change is counted as expected exactly when it gives the page its expected verdict. The other changes are passed on to be printed, with the verdicts and the blame that they'd have with no expectations.
 - For each such crawler, a page is counted as unmet exactly when its proposed verdict contradicts its expectation.
 
-It's only tested that the `--expect` files and their lines stay in order, that those lines needn't match a page, that a bad line is refused, that a `#` never cuts a path short (16), and that the right lines are shown beside an unmet page.
+It's only tested that the `--expect` files and their lines stay in order, that those lines needn't match a page, that a bad line is refused, that a `#` never cuts a path short (11), and that the right lines are shown beside an unmet page.
 
-**Crawlers with the same rules (18).** Proved: whichever crawlers came before, the rule and the expectation that decide a page are the ones that this crawler's own lines give when they're matched afresh. That sharing saves time is only tested.
+**Crawlers with the same rules (10).** Proved: whichever crawlers came before, the rule and the expectation that decide a page are the ones that this crawler's own lines give when they're matched afresh. That sharing saves time is only tested.
 
-**Shortened lists (13 to 15).** Proved for each block that `--brief` shortens, provided that its pages are the site's, with no repeats:
+**Shortened lists (12 and 13).** Proved for each block that `--brief` shortens, provided that its pages are the site's, with no repeats:
 - Its lines' counts add up to its number of pages, and some line stands for each of those.
 - No line stands for a listed page that's outside the block.
 - A folder's count is the number of listed pages that it holds, and is at least three.
@@ -163,7 +163,7 @@ What's proved of the counts and the exit code holds with or without `--brief`. I
 
 **Large files.** Proved: a robots file gets the size warning exactly when it has more than 512,000 bytes. That it comes once, and on which line, is only tested.
 
-**Finding sites, and exit codes (6 to 8, and 10).** Proved, once the command line has been accepted:
+**Finding sites, and exit codes (6 to 9).** Proved, once the command line has been accepted:
 - If a `--expect` file is refused, no site is audited. Otherwise every named folder is searched, and every site that's found is tried, whatever became of the others. In a folder of sites, only plain files and hidden names are left out.
 - Each folder directly inside a site is found if it has one of the three files, unless it's hidden or is a link to the site itself. The same goes for the sites found that way, and so on down. **A folder with none of the three isn't searched,** so acme/subdomains/shop is missed if acme/subdomains has none. A folder that can't be listed counts as unreadable.
 - A site is only audited if its own three files were read, and no listed page is dropped but a repeat or /robots.txt.
@@ -171,6 +171,6 @@ What's proved of the counts and the exit code holds with or without `--brief`. I
 - Otherwise, without `--expect`, it's 0 exactly when no proposed file has a warning, and no listed page changes its verdict for any crawler at all, or with `--crawler`, for any that was chosen.
 - With `--expect`, it's 0 exactly when no proposed file has a warning, each line of a site's own file matches a listed page, and for those same crawlers, every listed page gets its expected verdict, or keeps its old one if it has no expectation.
 
-The order of the sites, the search behind a link, and rules 7 and 8 are only tested. So are choosing which lines get a warning, that a rule said to match no page can't match any (17), accepting sound files, refusing UTF-16, and noticing that the report couldn't be written.
+The order of the sites, the search behind a link, and rules 7 and 8 are only tested. So are choosing which lines get a warning, that a rule said to match no page can't match any (14), accepting sound files, refusing UTF-16, and noticing that the report couldn't be written.
 
 **Checked at run time.** Some indexes and sums are checked as the program runs, and so is finding the User-agent line to print beside a rule. If a check failed, the audit would stop with code 101. That none does is only tested, on garbled files among others.
