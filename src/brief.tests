@@ -1,16 +1,14 @@
 // Runs the whole command with --brief.
 
 import server/scenarios { CommandResult, run_command, write_file }
-import ./main as program
-
-fn on_machine(scene: fn()) { scenarios.run(program.main, autostart: false, scene) }
+import ./helpers { on_machine, write_site }
 
 test "a folder is shown as one line, but only with --brief" with scenarios {
   on_machine(() => {
-    write_file("acme/old.txt", "User-agent: *\nDisallow: /admin/\n")
-    write_file("acme/proposed.txt", "User-agent: *\nDisallow: /admin/\nDisallow: /blog\n")
-    write_file(
-      "acme/pages.txt",
+    write_site(
+      "acme",
+      "User-agent: *\nDisallow: /admin/\n",
+      "User-agent: *\nDisallow: /admin/\nDisallow: /blog\n",
       "/\n/blog\n/blog/\n/about\n/blog.html\n/blog/?page=2\n/blog/2026/may\n",
     )
     expect run_command("acme --brief") == CommandResult {
@@ -53,10 +51,10 @@ test "a folder is shown as one line, but only with --brief" with scenarios {
 
 test "a folder of two pages gets no line, even if one is listed twice" with scenarios {
   on_machine(() => {
-    write_file("acme/old.txt", "User-agent: *\nDisallow: /s\n")
-    write_file("acme/proposed.txt", "User-agent: *\nDisallow:\n")
-    write_file(
-      "acme/pages.txt",
+    write_site(
+      "acme",
+      "User-agent: *\nDisallow: /s\n",
+      "User-agent: *\nDisallow:\n",
       """
         /
         /sale/a
@@ -93,10 +91,10 @@ test "a folder of two pages gets no line, even if one is listed twice" with scen
 
 test "of two folders, the one with more pages is shown, or else the inner one" with scenarios {
   on_machine(() => {
-    write_file("acme/old.txt", "")
-    write_file("acme/proposed.txt", "User-agent: *\nDisallow: /d\n")
-    write_file(
-      "acme/pages.txt",
+    write_site(
+      "acme",
+      "",
+      "User-agent: *\nDisallow: /d\n",
       """
         /
         /docs/v1/a
@@ -129,10 +127,10 @@ test "of two folders, the one with more pages is shown, or else the inner one" w
 
 test "folders are compared and shown as pages are judged" with scenarios {
   on_machine(() => {
-    write_file("acme/old.txt", "")
-    write_file("acme/proposed.txt", "User-agent: *\nDisallow: /c\n")
-    write_file(
-      "acme/pages.txt",
+    write_site(
+      "acme",
+      "",
+      "User-agent: *\nDisallow: /c\n",
       """
         /
         https://acme.example/café/menu
@@ -172,12 +170,13 @@ test "folders are compared and shown as pages are judged" with scenarios {
 
 test "a block with all of a site's pages, three or more, is one line" with scenarios {
   on_machine(() => {
-    write_file("clients/acme/old.txt", "")
-    write_file("clients/acme/proposed.txt", "User-agent: GPTBot\nDisallow: /\n")
-    write_file("clients/acme/pages.txt", "/shop/a\n/shop/b\n/shop/c\n")
-    write_file("clients/bakery/old.txt", "")
-    write_file("clients/bakery/proposed.txt", "User-agent: GPTBot\nDisallow: /\n")
-    write_file("clients/bakery/pages.txt", "/\n/menu\n")
+    write_site(
+      "clients/acme",
+      "",
+      "User-agent: GPTBot\nDisallow: /\n",
+      "/shop/a\n/shop/b\n/shop/c\n",
+    )
+    write_site("clients/bakery", "", "User-agent: GPTBot\nDisallow: /\n", "/\n/menu\n")
     expect run_command("clients --brief") == CommandResult {
       exit_code: 1,
       stdout: """
@@ -205,13 +204,10 @@ test "a block with all of a site's pages, three or more, is one line" with scena
 
 test "--brief works with --expect and --crawler" with scenarios {
   on_machine(() => {
-    write_file("acme/old.txt", "User-agent: *\nDisallow: /shop\n")
-    write_file(
-      "acme/proposed.txt",
+    write_site(
+      "acme",
+      "User-agent: *\nDisallow: /shop\n",
       "User-agent: *\nDisallow: /shop\nDisallow: /tmp/\nDisallow: /news/\n",
-    )
-    write_file(
-      "acme/pages.txt",
       """
         /
         /shop/hats
@@ -262,9 +258,12 @@ table Exception | old_rule: Str       | proposed_rule: Str  | expectation: Str {
 test "a block with only some of a folder's pages doesn't say everything" with scenarios {
   exception = each(Exception.all)
   on_machine(() => {
-    write_file("s/old.txt", "User-agent: *\n{exception.old_rule}")
-    write_file("s/proposed.txt", "User-agent: *\nDisallow: /blog/\n{exception.proposed_rule}")
-    write_file("s/pages.txt", "/\n/blog/a\n/blog/b\n/blog/c\n/blog/news\n")
+    write_site(
+      "s",
+      "User-agent: *\n{exception.old_rule}",
+      "User-agent: *\nDisallow: /blog/\n{exception.proposed_rule}",
+      "/\n/blog/a\n/blog/b\n/blog/c\n/blog/news\n",
+    )
     write_file("policy.txt", exception.expectation)
     result = run_command("s --expect policy.txt --brief")
     expect result.stdout.contains("        /blog/a\n        /blog/b\n        /blog/c\n")

@@ -1,6 +1,4 @@
-import ./lines
-
-fn parse_rules(text: Str) -> List<Rule> { lines.split(text).filter_map(line => Rule.parse(line)) }
+import ./helpers { parse_rules }
 
 // Describes each change by its page, its new verdict, its cause and the responsible line's number.
 fn changes(old_text: Str, proposed_text: Str) -> List<Text> {

@@ -1,15 +1,7 @@
 // Runs the whole command with --expect.
 
 import server/scenarios { CommandResult, run_command, write_file }
-import ./main as program
-
-fn on_machine(scene: fn()) { scenarios.run(program.main, autostart: false, scene) }
-
-fn write_site(folder: Str, old_text: Str = "", proposed_text: Str = "", page_list: Str = "/\n") {
-  write_file("{folder}/old.txt", old_text)
-  write_file("{folder}/proposed.txt", proposed_text)
-  write_file("{folder}/pages.txt", page_list)
-}
+import ./helpers { on_machine, write_site }
 
 const hidden = "User-agent: *\nDisallow: /\n"
 

@@ -1,6 +1,4 @@
-fn parse_policy(file: [u8]) -> List<Expectation> {
-  parse_list(file, Source { name: "policy.txt", is_own: false })
-}
+import ./helpers { parse_policy }
 
 test "a line has a verdict in any case, names and a path, between spaces or tabs" {
   gap = each(" ", "\t", " \t ")

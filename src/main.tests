@@ -1,15 +1,5 @@
-import server/scenarios { CommandResult, run_command }
-
-// Runs a test on a machine with one site, sites/a.
-fn with_site(old_text: Str, proposed_text: Str, page_list: Str, scene: fn()) {
-  files: [(Str, [u8])] = [
-    ("sites/a/old.txt", old_text),
-    ("sites/a/proposed.txt", proposed_text),
-    ("sites/a/pages.txt", page_list),
-  ]
-
-  scenarios.run(main, autostart: false, files: files, scene)
-}
+import server/scenarios { CommandResult, run_command, write_file }
+import ./helpers { on_machine, write_site }
 
 const general_only = "User-agent: *\nDisallow: /admin\n"
 
@@ -19,7 +9,8 @@ const with_googlebot =
 const some_pages = "/\n/admin\n/menu.pdf\nhttps://a.example/admin/users\n"
 
 test "an edit that changes nothing exits with 0" with scenarios {
-  with_site(general_only, "# tidied\n{general_only}", some_pages, () => {
+  on_machine(() => {
+    write_site("sites/a", general_only, "# tidied\n{general_only}", some_pages)
     expect run_command(each("sites", "sites/a")) == CommandResult {
       stdout: """
         sites/a (4 pages)
@@ -33,7 +24,8 @@ test "an edit that changes nothing exits with 0" with scenarios {
 }
 
 test "a crawler that gets its own group loses the general rules" with scenarios {
-  with_site(general_only, with_googlebot, some_pages, () => {
+  on_machine(() => {
+    write_site("sites/a", general_only, with_googlebot, some_pages)
     expect run_command("sites") == CommandResult {
       exit_code: 1,
       stdout: """
@@ -57,7 +49,8 @@ test "a crawler that gets its own group loses the general rules" with scenarios 
 }
 
 test "a crawler that loses its group follows the general rules" with scenarios {
-  with_site(with_googlebot, general_only, some_pages, () => {
+  on_machine(() => {
+    write_site("sites/a", with_googlebot, general_only, some_pages)
     output = run_command("sites").stdout
     expect output.contains("Googlebot (no longer named, so it follows the * groups)")
     expect output.contains("CLOSES 2 pages because proposed.txt:2 now applies")
@@ -66,7 +59,8 @@ test "a crawler that loses its group follows the general rules" with scenarios {
 
 test "pages that the same two lines decide may each blame a different one" with scenarios {
   kept = "User-agent: *\nDisallow: /*z\n"
-  with_site("{kept}Allow: /shop/", "{kept}Disallow: /shop", "/\n/shop/a\n/shop/z", () => {
+  on_machine(() => {
+    write_site("sites/a", "{kept}Allow: /shop/", "{kept}Disallow: /shop", "/\n/shop/a\n/shop/z")
     output = run_command("sites").stdout
     expect output.contains("CLOSES 1 page because proposed.txt:3 now applies")
     expect output.contains("CLOSES 1 page because old.txt:3 no longer applies")
@@ -75,7 +69,8 @@ test "pages that the same two lines decide may each blame a different one" with 
 
 test "both files' mistakes are shown, and only the proposal's fail the audit" with scenarios {
   misspelled = "{general_only}Disalow: /menu\n"
-  with_site(general_only, misspelled, some_pages, () => {
+  on_machine(() => {
+    write_site("sites/a", general_only, misspelled, some_pages)
     expect run_command("sites") == CommandResult {
       exit_code: 1,
       stdout: """
@@ -89,8 +84,8 @@ test "both files' mistakes are shown, and only the proposal's fail the audit" wi
         """,
     }
 
-    scenarios.write_file("sites/a/old.txt", misspelled)
-    scenarios.write_file("sites/a/proposed.txt", general_only)
+    write_file("sites/a/old.txt", misspelled)
+    write_file("sites/a/proposed.txt", general_only)
     mended = run_command("sites")
     expect mended.exit_code == 0
     expect mended.stdout.contains("warning: old.txt:3  Disalow: /menu")
@@ -99,7 +94,8 @@ test "both files' mistakes are shown, and only the proposal's fail the audit" wi
 
 test "a leftover line that hides the site fails the audit, though nothing changes" with scenarios {
   staging = "User-agent: *\nDisallow: /"
-  with_site(staging, staging, some_pages, () => {
+  on_machine(() => {
+    write_site("sites/a", staging, staging, some_pages)
     result = run_command("sites")
     expect result.exit_code == 1
     expect result.stdout.contains(
@@ -111,7 +107,8 @@ test "a leftover line that hides the site fails the audit, though nothing change
 test "only the proposal is warned of hiding the site, whatever --crawler says" with scenarios {
   hidden = "User-agent: Googlebot\nDisallow: /"
   (old_text, proposed_text, exit_code) = each(("", hidden, 1), (hidden, "", 0))
-  with_site(old_text, proposed_text, some_pages, () => {
+  on_machine(() => {
+    write_site("sites/a", old_text, proposed_text, some_pages)
     result = run_command("sites --crawler Bingbot")
     expect result.exit_code == exit_code
     expect result.stdout.contains("every listed page is closed to Googlebot") == (exit_code == 1)
@@ -119,7 +116,8 @@ test "only the proposal is warned of hiding the site, whatever --crawler says" w
 }
 
 test "--crawler chooses crawlers, whether or not the files name them" with scenarios {
-  with_site("", with_googlebot, some_pages, () => {
+  on_machine(() => {
+    write_site("sites/a", "", with_googlebot, some_pages)
     output = run_command("sites --crawler Bingbot -c bingbot").stdout
     expect output.contains("  Bingbot\n    CLOSES 2 pages") and not output.contains("Googlebot")
     expect output.contains("2 verdicts changed")
@@ -131,8 +129,9 @@ test "--crawler chooses crawlers, whether or not the files name them" with scena
 }
 
 test "what can't be read is reported, and the rest is still audited" with scenarios {
-  with_site("", general_only, some_pages, () => {
-    scenarios.write_file("sites/0/old.txt", "")
+  on_machine(() => {
+    write_site("sites/a", "", general_only, some_pages)
+    write_file("sites/0/old.txt", "")
     result = run_command("nowhere sites")
     expect result.exit_code == 2
     expect result.stderr.lines() == [
@@ -146,8 +145,9 @@ test "what can't be read is reported, and the rest is still audited" with scenar
 }
 
 test "a stray file in a folder of sites doesn't stop them from being audited" with scenarios {
-  with_site("", general_only, some_pages, () => {
-    scenarios.write_file("sites/pages.txt", "/")
+  on_machine(() => {
+    write_site("sites/a", "", general_only, some_pages)
+    write_file("sites/pages.txt", "/")
     result = run_command("sites")
     expect result.exit_code == 2
     expect result.stderr == "robots-audit: sites/old.txt: no such file or folder\n"
@@ -155,14 +155,8 @@ test "a stray file in a folder of sites doesn't stop them from being audited" wi
   })
 }
 
-fn write_site(folder: Str, proposed_text: Str = "", page_list: Str = "/\n") {
-  scenarios.write_file("{folder}/old.txt", "")
-  scenarios.write_file("{folder}/proposed.txt", proposed_text)
-  scenarios.write_file("{folder}/pages.txt", page_list)
-}
-
 fn write_shop(folder: Str) {
-  write_site(folder, "User-agent: *\nDisallow: /cart\n", "/\n/cart\n")
+  write_site(folder, "", "User-agent: *\nDisallow: /cart\n", "/\n/cart\n")
 }
 
 const shop_changes = """
@@ -175,11 +169,11 @@ const shop_changes = """
   """
 
 test "a site inside a site is reported straight after it, and a backup isn't" with scenarios {
-  scenarios.run(main, autostart: false, () => {
+  on_machine(() => {
     write_site("clients/acme")
     write_shop("clients/acme/shop")
     write_shop("clients/acme/.backup")
-    scenarios.write_file("clients/acme/notes/todo.md", "renew the domain\n")
+    write_file("clients/acme/notes/todo.md", "renew the domain\n")
     write_site("clients/acme-tools")
     expect run_command("clients") == CommandResult {
       exit_code: 1,
@@ -202,7 +196,7 @@ test "a site inside a site is reported straight after it, and a backup isn't" wi
 }
 
 test "neither three stray files nor an unreadable site hides the sites below" with scenarios {
-  scenarios.run(main, autostart: false, () => {
+  on_machine(() => {
     for folder in ["clients", "clients/bakery", "clients/florist"] { write_site(folder) }
     scenarios.remove_file("clients/bakery/proposed.txt")
     write_shop("clients/bakery/shop")
@@ -240,13 +234,11 @@ table Condition | file: Str      | text: Str     | exit_code: Int {
 test "each site is audited whatever the others are like, and the worst sets the code"
     with scenarios {
   conditions = [each(Condition.all), each(Condition.all)]
-  scenarios.run(main, autostart: false, () => {
+  on_machine(() => {
     for index, condition in conditions {
-      scenarios.write_file("sites/{index}/old.txt", general_only)
-      scenarios.write_file("sites/{index}/proposed.txt", general_only)
-      scenarios.write_file("sites/{index}/pages.txt", some_pages)
+      write_site("sites/{index}", general_only, general_only, some_pages)
       path = "sites/{index}/{condition.file}"
-      scenarios.write_file(path, condition.text)
+      write_file(path, condition.text)
       if condition is :denied {
         scenarios.main_host().edit_disk(disk => disk.denied.push(path))
       }
@@ -264,15 +256,6 @@ test "each site is audited whatever the others are like, and the worst sets the 
   })
 }
 
-// Runs the command on one site, s.
-fn expect_report(old_text: Str, proposed_text: Str, page_list: Str, exit_code: Int, stdout: Str) {
-  scenarios.run(main, autostart: false, () => {
-    write_site("s", proposed_text, page_list)
-    scenarios.write_file("s/old.txt", old_text)
-    expect run_command("s") == CommandResult { exit_code, stdout }
-  })
-}
-
 test "a blank in a rule's path gets a warning, and closes no more pages" with scenarios {
   proposed_text = """
     User-agent: *
@@ -282,104 +265,121 @@ test "a blank in a rule's path gets a warning, and closes no more pages" with sc
     Allow: /a\t/b
 
     """
-  expect_report("", proposed_text, "/\n/cart\n/admin\n/tmp\n", exit_code: 1, stdout: """
-    s (4 pages)
-      no verdict changes
-      warning: proposed.txt:2  Disallow: /cart /admin
-        the path has a blank, which is read as part of it
-      warning: proposed.txt:3  Disallow: /tmp\u{a0}# pasted
-        the path has a blank, which is read as part of it
-      warning: proposed.txt:5  Allow: /a /b
-        the path has a blank, which is read as part of it
+  on_machine(() => {
+    write_site("s", "", proposed_text, "/\n/cart\n/admin\n/tmp\n")
+    expect run_command("s") == CommandResult {
+      exit_code: 1,
+      stdout: """
+        s (4 pages)
+          no verdict changes
+          warning: proposed.txt:2  Disallow: /cart /admin
+            the path has a blank, which is read as part of it
+          warning: proposed.txt:3  Disallow: /tmp\u{a0}# pasted
+            the path has a blank, which is read as part of it
+          warning: proposed.txt:5  Allow: /a /b
+            the path has a blank, which is read as part of it
 
-    1 site audited: 0 verdicts changed (0 closed, 0 opened), 3 warnings in proposed files.
+        1 site audited: 0 verdicts changed (0 closed, 0 opened), 3 warnings in proposed files.
 
-    """)
+        """,
+    }
+  })
 }
 
 test "a plain % and %25 match each other, and are one page" with scenarios {
   proposed_text = "User-agent: *\nDisallow: /100%25-wool\nDisallow: /50%-off\n"
-  expect_report(
-    "",
-    proposed_text,
-    "/\n/100%-wool\n/100%25-wool\n/50%25-off\n/%%32F\n/%2F\n",
-    exit_code: 1,
-    stdout: """
-      s (5 pages)
-        * (every crawler that neither file names)
-          CLOSES 1 page because proposed.txt:2 now applies
-            was: no rule matches
-            now: proposed.txt:2  Disallow: /100%25-wool  (under User-agent: *, line 1)
-              /100%-wool
-          CLOSES 1 page because proposed.txt:3 now applies
-            was: no rule matches
-            now: proposed.txt:3  Disallow: /50%-off  (under User-agent: *, line 1)
-              /50%25-off
-        warning: proposed.txt:3  Disallow: /50%-off
-          a % begins no escape, so it's read as %25
+  on_machine(() => {
+    write_site("s", "", proposed_text, "/\n/100%-wool\n/100%25-wool\n/50%25-off\n/%%32F\n/%2F\n")
+    expect run_command("s") == CommandResult {
+      exit_code: 1,
+      stdout: """
+        s (5 pages)
+          * (every crawler that neither file names)
+            CLOSES 1 page because proposed.txt:2 now applies
+              was: no rule matches
+              now: proposed.txt:2  Disallow: /100%25-wool  (under User-agent: *, line 1)
+                /100%-wool
+            CLOSES 1 page because proposed.txt:3 now applies
+              was: no rule matches
+              now: proposed.txt:3  Disallow: /50%-off  (under User-agent: *, line 1)
+                /50%25-off
+          warning: proposed.txt:3  Disallow: /50%-off
+            a % begins no escape, so it's read as %25
 
-      1 site audited: 2 verdicts changed (2 closed, 0 opened), 1 warning in proposed files.
+        1 site audited: 2 verdicts changed (2 closed, 0 opened), 1 warning in proposed files.
 
-      """,
-  )
+        """,
+    }
+  })
 }
 
 test "a plain % ranks as %25 does, and its warning in old.txt doesn't count" with scenarios {
   old_text = "User-agent: *\nDisallow: /*off\nAllow: /5%\n"
   proposed_text = "User-agent: *\nDisallow: /*off\nAllow: /5%25\n"
-  expect_report(old_text, proposed_text, "/\n/5%-off\n", exit_code: 0, stdout: """
-    s (2 pages)
-      no verdict changes
-      warning: old.txt:3  Allow: /5%
-        a % begins no escape, so it's read as %25
+  on_machine(() => {
+    write_site("s", old_text, proposed_text, "/\n/5%-off\n")
+    expect run_command("s") == CommandResult {
+      stdout: """
+        s (2 pages)
+          no verdict changes
+          warning: old.txt:3  Allow: /5%
+            a % begins no escape, so it's read as %25
 
-    1 site audited: 0 verdicts changed (0 closed, 0 opened), 0 warnings in proposed files.
+        1 site audited: 0 verdicts changed (0 closed, 0 opened), 0 warnings in proposed files.
 
-    """)
+        """,
+    }
+  })
 }
 
 test "a rule gets only the first warning that applies to its path" with scenarios {
   proposed_text = "User-agent: *\nDisallow: /a% Disallow: /b\nDisallow: a% b\nDisallow: /20% off\n"
-  expect_report("", proposed_text, "/\n/20%25%20off\n", exit_code: 1, stdout: """
-    s (2 pages)
-      * (every crawler that neither file names)
-        CLOSES 1 page because proposed.txt:4 now applies
-          was: no rule matches
-          now: proposed.txt:4  Disallow: /20% off  (under User-agent: *, line 1)
-            /20%25%20off
-      warning: proposed.txt:2  Disallow: /a% Disallow: /b
-        two fields on one line, so the second is read as part of the first
-      warning: proposed.txt:3  Disallow: a% b
-        the path doesn't start with / or *, so it matches no page
-      warning: proposed.txt:4  Disallow: /20% off
-        the path has a blank, which is read as part of it
+  on_machine(() => {
+    write_site("s", "", proposed_text, "/\n/20%25%20off\n")
+    expect run_command("s") == CommandResult {
+      exit_code: 1,
+      stdout: """
+        s (2 pages)
+          * (every crawler that neither file names)
+            CLOSES 1 page because proposed.txt:4 now applies
+              was: no rule matches
+              now: proposed.txt:4  Disallow: /20% off  (under User-agent: *, line 1)
+                /20%25%20off
+          warning: proposed.txt:2  Disallow: /a% Disallow: /b
+            two fields on one line, so the second is read as part of the first
+          warning: proposed.txt:3  Disallow: a% b
+            the path doesn't start with / or *, so it matches no page
+          warning: proposed.txt:4  Disallow: /20% off
+            the path has a blank, which is read as part of it
 
-    1 site audited: 1 verdict changed (1 closed, 0 opened), 3 warnings in proposed files.
+        1 site audited: 1 verdict changed (1 closed, 0 opened), 3 warnings in proposed files.
 
-    """)
+        """,
+    }
+  })
 }
 
 test "moving a rule past a file's first 500 KiB doesn't get the all-clear" with scenarios {
   top = "User-agent: *\nDisallow: /shop\n"
   moved = "Allow: /shop/hats\n"
   padding = ("#".repeat(79) + "\n").repeat(7000)
-  expect_report(
-    top + moved + padding,
-    top + padding + moved,
-    "/\n/shop/hats\n",
-    exit_code: 1,
-    stdout: """
-      s (2 pages)
-        no verdict changes
-        warning: old.txt:6403  {"#".repeat(79)}
-          the file is over 500 KiB, and some crawlers stop reading here
-        warning: proposed.txt:6402  {"#".repeat(79)}
-          the file is over 500 KiB, and some crawlers stop reading here
+  on_machine(() => {
+    write_site("s", top + moved + padding, top + padding + moved, "/\n/shop/hats\n")
+    expect run_command("s") == CommandResult {
+      exit_code: 1,
+      stdout: """
+        s (2 pages)
+          no verdict changes
+          warning: old.txt:6403  {"#".repeat(79)}
+            the file is over 500 KiB, and some crawlers stop reading here
+          warning: proposed.txt:6402  {"#".repeat(79)}
+            the file is over 500 KiB, and some crawlers stop reading here
 
-      1 site audited: 0 verdicts changed (0 closed, 0 opened), 1 warning in proposed files.
+        1 site audited: 0 verdicts changed (0 closed, 0 opened), 1 warning in proposed files.
 
-      """,
-  )
+        """,
+    }
+  })
 }
 
 const scraps: List<Text> = [
@@ -413,7 +413,8 @@ fn garbled(picks: [u8]) -> Text {
 // A panic on one site would stop the rest from being audited.
 test "a garbled robots.txt is still audited" (old_picks: List<u8>, proposed_picks: List<u8>)
     with scenarios {
-  with_site(garbled(old_picks), garbled(proposed_picks), "/\n/e\n/é\n/%\n/*$\n/?", () => {
+  on_machine(() => {
+    write_site("sites/a", garbled(old_picks), garbled(proposed_picks), "/\n/e\n/é\n/%\n/*$\n/?")
     result = run_command("sites")
     expect result.stderr == "" and result.stdout.contains("1 site audited")
   })
@@ -451,7 +452,8 @@ const shop_pages = """
 
 // `stet test --thorough` also damages these files, and checks that nothing panics.
 test "a real shop's files are audited with no false warning" with scenarios {
-  with_site(shop_robots, shop_robots.replace("/*%2b*", "/*+*"), shop_pages, () => {
+  on_machine(() => {
+    write_site("sites/a", shop_robots, shop_robots.replace("/*%2b*", "/*+*"), shop_pages)
     expect run_command("sites") == CommandResult {
       exit_code: 1,
       stdout: """
@@ -470,13 +472,15 @@ test "a real shop's files are audited with no false warning" with scenarios {
 }
 
 test "a file can't send control codes to the terminal" with scenarios {
-  with_site("", "User-agent: *\nDisallow:\t/\u{1b}c", "/%1Bc", () => {
+  on_machine(() => {
+    write_site("sites/a", "", "User-agent: *\nDisallow:\t/\u{1b}c", "/%1Bc")
     expect run_command("sites").stdout.contains("Disallow: /\u{fffd}c")
   })
 }
 
 test "a folder is required" with scenarios {
-  with_site("", "", "/", () => {
+  on_machine(() => {
+    write_site("sites/a", "", "", "/")
     expect run_command("").exit_code == 2
     expect run_command("--help").stdout.contains("proposed.txt")
   })
@@ -485,17 +489,23 @@ test "a folder is required" with scenarios {
 test "a User-agent line that's run into a comment fails the audit" with scenarios {
   run_in = "# END YOAST BLOCKUser-agent: Sogou web spider"
   robots = "User-agent: *\nDisallow: /admin/\n{run_in}\nDisallow: /shop/\n"
-  expect_report(robots, robots, "/\n/shop/hats\n", exit_code: 1, stdout: """
-    s (2 pages)
-      no verdict changes
-      warning: old.txt:3  {run_in}
-        joined groups: this starts no group, so the rules below go to the group of line 1
-      warning: proposed.txt:3  {run_in}
-        joined groups: this starts no group, so the rules below go to the group of line 1
+  on_machine(() => {
+    write_site("s", robots, robots, "/\n/shop/hats\n")
+    expect run_command("s") == CommandResult {
+      exit_code: 1,
+      stdout: """
+        s (2 pages)
+          no verdict changes
+          warning: old.txt:3  {run_in}
+            joined groups: this starts no group, so the rules below go to the group of line 1
+          warning: proposed.txt:3  {run_in}
+            joined groups: this starts no group, so the rules below go to the group of line 1
 
-    1 site audited: 0 verdicts changed (0 closed, 0 opened), 1 warning in proposed files.
+        1 site audited: 0 verdicts changed (0 closed, 0 opened), 1 warning in proposed files.
 
-    """)
+        """,
+    }
+  })
 }
 
 test "a run-in User-agent line is reported on any kind of line, and prose isn't" with scenarios {
@@ -518,19 +528,25 @@ test "a run-in User-agent line is reported on any kind of line, and prose isn't"
     Disallow: /h
 
     """
-  expect_report("", proposed_text, "/\n", exit_code: 1, stdout: """
-    s (1 page)
-      no verdict changes
-      warning: proposed.txt:1  User-agent: Googlebot # allow allUser-agent: Bad
-        joined groups: this starts no group, so the rules below go to the group of line 1
-      warning: proposed.txt:6  # END YOAST BLOCKuser-agent : GPTBot
-        joined groups: this starts no group, so the rules below go to the group of line 4
-      warning: proposed.txt:12  Disallow: /f # old.User-agent: Sogou web spider
-        joined groups: this starts no group, so the rules below go to the group of line 4
+  on_machine(() => {
+    write_site("s", "", proposed_text, "/\n")
+    expect run_command("s") == CommandResult {
+      exit_code: 1,
+      stdout: """
+        s (1 page)
+          no verdict changes
+          warning: proposed.txt:1  User-agent: Googlebot # allow allUser-agent: Bad
+            joined groups: this starts no group, so the rules below go to the group of line 1
+          warning: proposed.txt:6  # END YOAST BLOCKuser-agent : GPTBot
+            joined groups: this starts no group, so the rules below go to the group of line 4
+          warning: proposed.txt:12  Disallow: /f # old.User-agent: Sogou web spider
+            joined groups: this starts no group, so the rules below go to the group of line 4
 
-    1 site audited: 0 verdicts changed (0 closed, 0 opened), 3 warnings in proposed files.
+        1 site audited: 0 verdicts changed (0 closed, 0 opened), 3 warnings in proposed files.
 
-    """)
+        """,
+    }
+  })
 }
 
 test "a rule with a . or .. folder gets a warning, unless a query could hold it" with scenarios {
@@ -548,30 +564,37 @@ test "a rule with a . or .. folder gets a warning, unless a query could hold it"
 
     """
   page_list = "/\n/admin/x\n/./admin/y\n/go?to=/../q\n"
-  expect_report("", proposed_text, page_list, exit_code: 1, stdout: """
-    s (4 pages)
-      * (every crawler that neither file names)
-        CLOSES 1 page because proposed.txt:9 now applies
-          was: no rule matches
-          now: proposed.txt:9  Disallow: /*/../q  (under User-agent: *, line 1)
-            /go?to=/../q
-      warning: proposed.txt:2  Disallow: /./admin/
-        the path has a . or .. folder, so it matches no page
-      warning: proposed.txt:3  Allow: /a/%2E%2e/my page
-        the path has a . or .. folder, so it matches no page
-      warning: proposed.txt:4  Disallow: /b/..$
-        the path has a . or .. folder, so it matches no page
-      warning: proposed.txt:5  Disallow: ./c/../d
-        the path doesn't start with / or *, so it matches no page
+  on_machine(() => {
+    write_site("s", "", proposed_text, page_list)
+    expect run_command("s") == CommandResult {
+      exit_code: 1,
+      stdout: """
+        s (4 pages)
+          * (every crawler that neither file names)
+            CLOSES 1 page because proposed.txt:9 now applies
+              was: no rule matches
+              now: proposed.txt:9  Disallow: /*/../q  (under User-agent: *, line 1)
+                /go?to=/../q
+          warning: proposed.txt:2  Disallow: /./admin/
+            the path has a . or .. folder, so it matches no page
+          warning: proposed.txt:3  Allow: /a/%2E%2e/my page
+            the path has a . or .. folder, so it matches no page
+          warning: proposed.txt:4  Disallow: /b/..$
+            the path has a . or .. folder, so it matches no page
+          warning: proposed.txt:5  Disallow: ./c/../d
+            the path doesn't start with / or *, so it matches no page
 
-    1 site audited: 1 verdict changed (1 closed, 0 opened), 4 warnings in proposed files.
+        1 site audited: 1 verdict changed (1 closed, 0 opened), 4 warnings in proposed files.
 
-    """)
+        """,
+    }
+  })
 }
 
 test "a Latin-1 comment after a page doesn't stop the audit" with scenarios {
-  with_site("", "User-agent: *\nDisallow: /a\n", "", () => {
-    scenarios.write_file("sites/a/pages.txt", concat(["/\n/a # caf", [0xe9], "\n"]))
+  on_machine(() => {
+    write_site("sites/a", "", "User-agent: *\nDisallow: /a\n", "")
+    write_file("sites/a/pages.txt", concat(["/\n/a # caf", [0xe9], "\n"]))
     result = run_command("sites")
     expect result.exit_code == 1 and result.stderr == ""
     expect result.stdout.contains("CLOSES 1 page")

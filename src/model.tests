@@ -2,7 +2,7 @@
 // the files are written from, so it shares no parsing, matching or ranking with the program.
 
 import server/scenarios { CommandResult, run_command }
-import ./main as program
+import ./helpers { on_machine, write_site }
 
 // With so few choices, rules often overlap and tie.
 table Letter    | plain: Str | escaped: Str | length: Int {
@@ -353,10 +353,12 @@ fn ModelSite.expected_report(self, chosen: [Bot], is_brief: Bool) -> Report {
 }
 
 fn ModelSite.write_files(self) {
-  page_list = @pages.map(page => spell(page.letters, page.is_escaped)).join("\n")
-  scenarios.write_file("a/old.txt", @before.map(entry => entry.text()).join("\n"))
-  scenarios.write_file("a/proposed.txt", @after.map(entry => entry.text()).join("\r\n"))
-  scenarios.write_file("a/pages.txt", page_list)
+  write_site(
+    "a",
+    old_text: @before.map(entry => entry.text()).join("\n"),
+    proposed_text: @after.map(entry => entry.text()).join("\r\n"),
+    page_list: @pages.map(page => spell(page.letters, page.is_escaped)).join("\n"),
+  )
 }
 
 // The lines after the site's name, up to its warnings and unmatched expectations.
@@ -443,7 +445,7 @@ test "the report has just the changes that the model finds, with the same lines"
     site.pages.push(ModelPage { letters: [:a, :slash, letter], is_escaped: letter is :b })
   }
 
-  scenarios.run(program.main, autostart: false, () => {
+  on_machine(() => {
     site.write_files()
     site.check([])
     site.check(chosen)
@@ -494,7 +496,7 @@ test "crawlers with the same long lists get their own lines, whichever others ar
     site.pages.push(ModelPage { letters: [letter], is_escaped: false })
   }
 
-  scenarios.run(program.main, autostart: false, () => {
+  on_machine(() => {
     site.write_files()
     scenarios.write_file("z.txt", lines.map(line => line.text()).join("\n"))
     for chosen in [List<Bot>(), [:anteater], [:general, :anteater, :ant]] {
@@ -530,7 +532,7 @@ test "--brief shows the same nested folders as the model" (
     pages: (others + first).map(nested => nested.page()),
   }
 
-  scenarios.run(program.main, autostart: false, () => {
+  on_machine(() => {
     site.write_files()
     site.check([])
   })

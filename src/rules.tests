@@ -1,8 +1,8 @@
-fn parse_all(text: Str) -> List<Rule> { lines.split(text).filter_map(line => Rule.parse(line)) }
+import ./helpers { parse_rules }
 
 // The verdict, and the number of the line that decides it.
 fn judge(text: Str, path: Str) -> (Verdict, Int?) {
-  all = parse_all(text)
+  all = parse_rules(text)
   deciding = deciding_rule(all, path)
   (verdict(deciding), deciding?.line.number)
 }

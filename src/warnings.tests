@@ -1,3 +1,5 @@
+import ./helpers { parse_policy }
+
 fn mistakes(file: Str) -> List<(Int, Mistake)> {
   find(lines.split(file)).map(warning => (warning.line.number, warning.mistake))
 }
@@ -314,9 +316,7 @@ test "a rule before any group is reported" {
 }
 
 fn hidden(file: Str, policy: Str = "") -> List<(Int, Mistake)> {
-  expected =
-    expectations.parse_list(policy, expectations.Source { name: "policy.txt", is_own: false })
-  find_hidden_site(Robots.parse(lines.split(file)), pages.parse_list("/\n/a"), expected)
+  find_hidden_site(Robots.parse(lines.split(file)), pages.parse_list("/\n/a"), parse_policy(policy))
     .map(warning => (warning.line.number, warning.mistake))
 }
 
