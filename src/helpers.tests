@@ -6,6 +6,9 @@ import ./lines
 import ./main as program
 import ./rules { Rule }
 
+pub const general_only = "User-agent: *\nDisallow: /admin\n"
+pub const some_pages = "/\n/admin\n/menu.pdf\nhttps://a.example/admin/users\n"
+
 // Runs a test on an empty machine that has the command.
 pub fn on_machine(scene: fn()) { scenarios.run(program.main, autostart: false, scene) }
 

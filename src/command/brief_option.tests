@@ -1,7 +1,7 @@
 // Runs the whole command with --brief.
 
 import server/scenarios { CommandResult, run_command, write_file }
-import ./helpers { on_machine, write_site }
+import ../helpers { on_machine, write_site }
 
 test "a folder is shown as one line, but only with --brief" with scenarios {
   on_machine(() => {

@@ -1,7 +1,7 @@
 // Runs the whole command with --expect.
 
 import server/scenarios { CommandResult, run_command, write_file }
-import ./helpers { on_machine, write_site }
+import ../helpers { on_machine, write_site }
 
 const hidden = "User-agent: *\nDisallow: /\n"
 
