@@ -42,6 +42,25 @@ test "what can't be read is reported, and the rest is still audited" with scenar
   })
 }
 
+test "a bad page list, an empty one and a folder with no site are unreadable" with scenarios {
+  on_machine(() => {
+    write_site("clients/a", "", "", "/\nabout.html\n")
+    write_site("clients/b", "", "", "# to do\n/robots.txt\n")
+    write_file("clients/c/notes.md", "new client\n")
+    write_site("clients/d", "", "", "/\n/x/../\nhttps://d.example\n")
+    write_file("clients/list.csv", "a,b,c,d\n")
+    result = run_command("clients")
+    expect result.exit_code == 2 and result.stderr.contains("clients/a/pages.txt: line 2")
+    expect result.stdout == """
+      clients/d (1 page)
+        no verdict changes
+
+      1 site audited: 0 verdicts changed (0 closed, 0 opened), 0 warnings in proposed files. 3 couldn't be read.
+
+      """
+  })
+}
+
 // How a site differs from one with no edit, and the exit code that it calls for.
 table Condition | file: Str      | text: Str     | exit_code: Int {
   unchanged     | "notes.txt"    | ""            | 0

@@ -271,6 +271,41 @@ test "a block with only some of a folder's pages doesn't say everything" with sc
   })
 }
 
+test "a folder inside one that's only partly in the block gets its line" with scenarios {
+  proposed_text = "User-agent: *\nDisallow: /blog/\nAllow: /blog/news\n"
+  page_list = """
+    /
+    /blog/a
+    /blog/2026/x
+    /blog/b
+    /blog/news
+    /blog/2026/y
+    /blog/c
+    /blog/2026/z
+
+    """
+  on_machine(() => {
+    write_site("acme", "", proposed_text, page_list)
+    expect run_command("acme --brief") == CommandResult {
+      exit_code: 1,
+      stdout: """
+        acme (8 pages)
+          * (every crawler that neither file names)
+            CLOSES 6 pages because proposed.txt:2 now applies
+              was: no rule matches
+              now: proposed.txt:2  Disallow: /blog/  (under User-agent: *, line 1)
+                /blog/a
+                everything under /blog/2026/ (3 pages)
+                /blog/b
+                /blog/c
+
+        1 site audited: 6 verdicts changed (6 closed, 0 opened), 0 warnings in proposed files.
+
+        """,
+    }
+  })
+}
+
 test "--help describes --brief" with scenarios {
   on_machine(() => {
     help = run_command("--help").stdout

@@ -40,6 +40,61 @@ test "a crawler that loses its group follows the general rules" with scenarios {
   })
 }
 
+test "a crawler's groups are combined, wherever they are and however it's spelled" with scenarios {
+  old_text = """
+    User-agent: *
+    Disallow: /tmp/
+
+    User-agent: Bingbot
+    Disallow: /shop
+
+    User-agent: Googlebot
+    Disallow: /shop
+
+    """
+  proposed_text = """
+    User-agent: Googlebot
+    Allow: /shop/hats
+
+    User-agent: *
+    Disallow: /tmp/
+
+    User-agent: googlebot/2.1
+    Disallow: /shop/h%61ts
+    Disallow: /shop
+    Disallow: /shop/hats/*.pdf$
+
+    """
+  page_list = "/\n/tmp/a\n/shop/hats\n/shop/hats/list.pdf\n"
+  on_machine(() => {
+    write_site("acme", old_text, proposed_text, page_list)
+    expect run_command("acme") == CommandResult {
+      exit_code: 1,
+      stdout: """
+        acme (4 pages)
+          Bingbot (no longer named, so it follows the * groups)
+            CLOSES 1 page because proposed.txt:5 now applies
+              was: no rule matches
+              now: proposed.txt:5  Disallow: /tmp/  (under User-agent: *, line 4)
+                /tmp/a
+            OPENS 2 pages because old.txt:5 no longer applies
+              was: old.txt:5  Disallow: /shop  (under User-agent: Bingbot, line 4)
+              now: no rule matches
+                /shop/hats
+                /shop/hats/list.pdf
+          Googlebot
+            OPENS 1 page because proposed.txt:2 now applies
+              was: old.txt:8  Disallow: /shop  (under User-agent: Googlebot, line 7)
+              now: proposed.txt:2  Allow: /shop/hats  (under User-agent: Googlebot, line 1)
+                /shop/hats
+
+        1 site audited: 4 verdicts changed (1 closed, 3 opened), 0 warnings in proposed files.
+
+        """,
+    }
+  })
+}
+
 test "pages that the same two lines decide may each blame a different one" with scenarios {
   kept = "User-agent: *\nDisallow: /*z\n"
   on_machine(() => {
@@ -47,6 +102,33 @@ test "pages that the same two lines decide may each blame a different one" with 
     output = run_command("sites").stdout
     expect output.contains("CLOSES 1 page because proposed.txt:3 now applies")
     expect output.contains("CLOSES 1 page because old.txt:3 no longer applies")
+  })
+}
+
+test "a removed rule is blamed only where the new one wouldn't be needed" with scenarios {
+  old_text = "User-agent: *\nDisallow: /*.zip\nAllow: /files/public/\n"
+  proposed_text = "User-agent: *\nDisallow: /*.zip\nDisallow: /files/\n"
+  page_list = "/\n/files/public/a.pdf\n/files/public/b.zip\n"
+  on_machine(() => {
+    write_site("acme", old_text, proposed_text, page_list)
+    expect run_command("acme") == CommandResult {
+      exit_code: 1,
+      stdout: """
+        acme (3 pages)
+          * (every crawler that neither file names)
+            CLOSES 1 page because proposed.txt:3 now applies
+              was: old.txt:3  Allow: /files/public/  (under User-agent: *, line 1)
+              now: proposed.txt:3  Disallow: /files/  (under User-agent: *, line 1)
+                /files/public/a.pdf
+            CLOSES 1 page because old.txt:3 no longer applies
+              was: old.txt:3  Allow: /files/public/  (under User-agent: *, line 1)
+              now: proposed.txt:3  Disallow: /files/  (under User-agent: *, line 1)
+                /files/public/b.zip
+
+        1 site audited: 2 verdicts changed (2 closed, 0 opened), 0 warnings in proposed files.
+
+        """,
+    }
   })
 }
 

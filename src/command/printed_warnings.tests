@@ -47,6 +47,47 @@ test "a plain % ranks as %25 does, and its warning in old.txt doesn't count" wit
   })
 }
 
+test "each kind of bad line gets its warning, in the order of the lines" with scenarios {
+  proposed_text = """
+    Disallow: /early
+    User-agent: *
+    Crawl-delay: 5
+
+    User-agent: Googlebot, Bingbot
+    Disallow /a
+    Noindex: /b
+    Disallow: /c
+    User-agent:
+    Disallow: /d
+
+    """
+  on_machine(() => {
+    write_site("acme", "", proposed_text, "/\n/early\n/a\n/d\n")
+    expect run_command("acme") == CommandResult {
+      exit_code: 1,
+      stdout: """
+        acme (4 pages)
+          no verdict changes
+          warning: proposed.txt:1  Disallow: /early
+            no User-agent line comes before this rule, so no crawler follows it
+          warning: proposed.txt:5  User-agent: Googlebot, Bingbot
+            only Googlebot is read as the crawler's name
+          warning: proposed.txt:5  User-agent: Googlebot, Bingbot
+            joined groups: no Allow or Disallow since line 2, so both crawlers share one group
+          warning: proposed.txt:6  Disallow /a
+            no colon after Disallow, so the line is ignored
+          warning: proposed.txt:7  Noindex: /b
+            unknown field, so the line is ignored
+          warning: proposed.txt:9  User-agent:
+            the line names no crawler
+
+        1 site audited: 0 verdicts changed (0 closed, 0 opened), 6 warnings in proposed files.
+
+        """,
+    }
+  })
+}
+
 test "a blank in a rule's path gets a warning, and closes no more pages" with scenarios {
   proposed_text = """
     User-agent: *
@@ -209,6 +250,47 @@ test "a run-in User-agent line is reported on any kind of line, and prose isn't"
   })
 }
 
+test "a lost User-agent line gives way to the next, unless it's run in" with scenarios {
+  proposed_text = """
+    User-agent: *
+    #User-agent: CCBot
+    Disallow: /a
+    # User-agent: One
+    # User-agent: Two
+    Disallow: /b
+    # ENDUser-agent: Three
+    # ENDUser-agent: Four
+    User-agnet: Five
+    Disallow: /c
+    # User-agent: *
+    Disallow: /d
+
+    """
+  on_machine(() => {
+    write_site("acme", "", proposed_text, "/\n")
+    expect run_command("acme") == CommandResult {
+      exit_code: 1,
+      stdout: """
+        acme (1 page)
+          no verdict changes
+          warning: proposed.txt:5  # User-agent: Two
+            joined groups: this starts no group, so the rules below go to the group of line 1
+          warning: proposed.txt:7  # ENDUser-agent: Three
+            joined groups: this starts no group, so the rules below go to the group of line 1
+          warning: proposed.txt:8  # ENDUser-agent: Four
+            joined groups: this starts no group, so the rules below go to the group of line 1
+          warning: proposed.txt:9  User-agnet: Five
+            misspelled field, so the line is ignored. Did you mean User-agent?
+          warning: proposed.txt:9  User-agnet: Five
+            joined groups: this starts no group, so the rules below go to the group of line 1
+
+        1 site audited: 0 verdicts changed (0 closed, 0 opened), 5 warnings in proposed files.
+
+        """,
+    }
+  })
+}
+
 test "moving a rule past a file's first 500 KiB doesn't get the all-clear" with scenarios {
   top = "User-agent: *\nDisallow: /shop\n"
   moved = "Allow: /shop/hats\n"
@@ -252,5 +334,32 @@ test "only the proposal is warned of hiding the site, whatever --crawler says" w
     result = run_command("sites --crawler Bingbot")
     expect result.exit_code == exit_code
     expect result.stdout.contains("every listed page is closed to Googlebot") == (exit_code == 1)
+  })
+}
+
+test "a hidden site's warning is for search engines, and names the widest rule" with scenarios {
+  robots = """
+    User-agent: Googlebot
+    Disallow: /shop/
+    Disallow: /
+
+    User-agent: GPTBot
+    Disallow: /
+
+    """
+  on_machine(() => {
+    write_site("acme", robots, robots, "/shop/hats\n/\n")
+    expect run_command("acme -c Bingbot") == CommandResult {
+      exit_code: 1,
+      stdout: """
+        acme (2 pages)
+          no verdict changes
+          warning: proposed.txt:3  Disallow: /
+            every listed page is closed to Googlebot
+
+        1 site audited: 0 verdicts changed (0 closed, 0 opened), 1 warning in proposed files.
+
+        """,
+    }
   })
 }
