@@ -1,9 +1,7 @@
 #!/bin/bash
 # Checks that crawlers with the same rules take little longer to compare than one or two of them.
 set -eu
-
-pages() { seq 0 9999 | awk '{ print "/section-" $1 % 100 "/product-" $1 }'; }
-agents() { printf 'User-agent: %s\n' "$@"; }
+. "$(dirname "$0")/helpers.sh"
 
 many_rules() {
   seq 0 999 | awk '{ print "Disallow: " ($1 % 2 ? "/section-" $1 "/private" : "/*?filter" $1 "=") }'

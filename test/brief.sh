@@ -1,6 +1,7 @@
 #!/bin/sh
 # Runs --brief on a site with many pages, and on one with very deep ones.
 set -eu
+. "$(dirname "$0")/helpers.sh"
 
 # Checks that each of the 25 crawlers gets just this line.
 expect_line() {
@@ -13,7 +14,7 @@ expect_line() {
 
 mkdir site
 : > site/old.txt
-{ printf 'User-agent: ai%s\n' $(seq 25); echo 'Disallow: /blog'; } > site/proposed.txt
+{ agents $(seq -f 'ai%g' 25); echo 'Disallow: /blog'; } > site/proposed.txt
 awk 'BEGIN { for (n = 0; n < 37000; n++) print "/blog/" n % 100 "/post-" n "/" }' > site/pages.txt
 expect_line 'every listed page'
 

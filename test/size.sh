@@ -1,6 +1,7 @@
 #!/bin/sh
 # Audits eighty sites, each with 10,000 pages and ten groups of 100 rules.
 set -eu
+. "$(dirname "$0")/helpers.sh"
 
 robots() {
   awk -v last_line="$1" 'BEGIN {
@@ -15,7 +16,7 @@ robots() {
 mkdir site sites
 robots '' > site/old.txt
 robots 'Disallow: /section-7/' > site/proposed.txt
-awk 'BEGIN { for (n = 0; n < 10000; n++) print "/section-" n % 100 "/product-" n }' > site/pages.txt
+pages > site/pages.txt
 for n in $(seq 80); do cp -R site "sites/$n"; done
 
 start=$(date +%s)
@@ -32,7 +33,7 @@ test "$(tail -n 1 out)" = \
 shut_out=$(seq 25 | sed 's/^/ai/')
 printf 'open * /\nclosed * /section-7/\nclosed %s /\n' "$(echo "$shut_out" | paste -sd, -)" > policy.txt
 for site in sites/*; do
-  { printf 'User-agent: %s\n' $shut_out; echo 'Disallow: /'; } >> "$site/proposed.txt"
+  { agents $shut_out; echo 'Disallow: /'; } >> "$site/proposed.txt"
 done
 printf 'User-agent: bot3\nDisallow: /section-1/product-1$\n' >> sites/40/proposed.txt
 

@@ -3,11 +3,11 @@
 set -eu
 
 audit() {
-  expected=$1
+  wanted=$1
   shift
   code=0
   "$PROGRAM" "$@" > out 2> err || code=$?
-  [ "$code" = "$expected" ] || { echo "$*: exited with $code, not $expected"; cat out err; exit 1; }
+  [ "$code" = "$wanted" ] || { echo "$*: exited with $code, not $wanted"; cat out err; exit 1; }
 }
 
 mkdir -p sites/a elsewhere
