@@ -5,6 +5,7 @@ import ./caches { Cache }
 import ./changes { Cause, Change }
 import ./crawlers { Crawler }
 import ./expectations { Expectation, Expected, Unmet, expected_verdict, for_key }
+import ./hidden_sites
 import ./lines { Line }
 import ./outlines { Outline }
 import ./pages { Page }
@@ -368,7 +369,7 @@ pub spec fn has_departure(site: Site, chosen: [Crawler]) -> Bool {
 
 pub spec fn has_proposed_warning(site: Site) -> Bool {
   warnings.find(site.proposed_lines).size > 0
-    or warnings.find_hidden_site(Edit(site).after.robots, site.pages, site.expectations).size > 0
+    or hidden_sites.find(Edit(site).after.robots, site.pages, site.expectations).size > 0
 }
 
 // If no crawlers are chosen, this compares them all.
@@ -436,7 +437,7 @@ pub fn audit(name: Str, site: Site, chosen: [Crawler], is_brief: Bool, edit tota
   // The old file's mistakes help to explain its verdicts, but only the proposal's need mending.
   proposal.before.print_warnings(warnings.find(site.old_lines))
   proposed_warnings = warnings.find(site.proposed_lines)
-    + warnings.find_hidden_site(proposal.after.robots, site.pages, site.expectations)
+    + hidden_sites.find(proposal.after.robots, site.pages, site.expectations)
   proposal.after.print_warnings(proposed_warnings)
   unmatched = expectations.find_unmatched(site.expectations, site.pages)
   for line in unmatched { print(1, "UNMET: {line.place()} matches no listed page") }
