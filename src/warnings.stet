@@ -12,7 +12,7 @@ pub type Mistake =
   | missing_colon(meant: Field)
   | unknown_field
   | two_fields
-  | path_never_matches
+  | wrong_path_start
   | dot_folder
   | blank_in_path
   | stray_percent
@@ -32,7 +32,7 @@ pub fn Mistake.message(self) -> Text {
     :missing_colon(meant) => "no colon after {meant.title}, so the line is ignored"
     :unknown_field => "unknown field, so the line is ignored"
     :two_fields => "two fields on one line, so the second is read as part of the first"
-    :path_never_matches => "the path doesn't start with / or *, so it matches no page"
+    :wrong_path_start => "the path doesn't start with / or *, so it matches no page"
     :dot_folder => "the path has a . or .. folder, so it matches no page"
     :blank_in_path => "the path has a blank, which is read as part of it"
     :stray_percent => "a % begins no escape, so it's read as %25"
@@ -118,7 +118,7 @@ fn has_dot_folder(path: [u8]) -> Bool {
 }
 
 fn path_mistake(path: [u8]) -> Mistake? {
-  if path.first() is some(first) and first is not '/' | '*' { return :path_never_matches }
+  if path.first() is some(first) and first is not '/' | '*' { return :wrong_path_start }
   if has_dot_folder(path) { return :dot_folder }
   if has_blank(path) { return :blank_in_path }
   if escapes.has_stray_percent(path) { return :stray_percent }
@@ -143,8 +143,15 @@ fn line_mistake(line: Line) -> Mistake? {
   }
 }
 
-// True for a User-agent line that's misspelled, commented out or run into the line above it.
-fn has_lost_agent(line: Line) -> Bool {
+// How a line that was meant as a User-agent line came to start no group.
+type Loss =
+  | spoiled           // `User-agnet: a`, `# User-agent: a` or `Allow: /bUser-agent: a`
+  | run_into_comment  // `# ENDUser-agent: a`
+
+type LostAgent { line: Line, loss: Loss }
+
+// True if a User-agent field is misspelled, is commented out, or is part of another field's value.
+fn has_spoiled_agent(line: Line) -> Bool {
   if line_mistake(line) is some(:misspelled(:user_agent) | :missing_colon(:user_agent)) {
     return true
   }
@@ -185,64 +192,86 @@ fn listed_keys(rest: [Line]) -> Set<Text> {
 // or any other field. It looks like the end of a group, and isn't one.
 type SinceAgent = only_comments | gap | rule
 
-fn group_warnings(file: [Line]) -> List<Warning> {
-  claim every warning in result { warning.mistake is not :oversized_file }
+// The group that's being read.
+type OpenGroup {
+  agent_line_number: Int,  // of the last User-agent line
+  keys: Set<Text>,         // of the crawlers in that line's list
+  since: SinceAgent = :only_comments,
+  lost_agents: List<LostAgent> = [],  // these are only reported if a rule follows
+}
 
-  var found = List<Warning>(), since = SinceAgent.rule
-  var agent_line_number: Int? = none
+// Takes the lines from a User-agent line on. Warns if it only seems to start a group.
+fn OpenGroup.read_agent(edit self, rest: [Line]) -> Warning? {
+  var warning: Warning? = none
+  if @since is not :only_comments {
+    keys = listed_keys(rest)
 
-  // These wait for a rule. Each run-in line is kept, but any other gives way to a later lost line.
-  var run_in_agents = List<Line>(), lost_agent: Line? = none
+    // Joining does no harm if the crawlers are all named again, since their groups are combined.
+    if @since is :gap and not keys.has_all(@keys) {
+      warning = Warning { line: rest[0], mistake: :joined_crawlers(@agent_line_number) }
+    }
 
-  // Joining does no harm if these crawlers are all named again, since their groups are combined.
-  var keys_above = Set<Text>()
-  for index, line in file {
+    @keys = keys
+  }
+
+  @agent_line_number = rest[0].number
+  @since = :only_comments
+  @lost_agents.clear()
+  warning
+}
+
+// Warns of each lost User-agent line that was waiting for a rule.
+fn OpenGroup.read_rule(edit self) -> List<Warning> {
+  @since = :rule
+  waiting = replace(edit @lost_agents, [])
+  waiting.map(lost => Warning { line: lost.line, mistake: :joined_rules(@agent_line_number) })
+}
+
+fn OpenGroup.loss_on(self, line: Line) -> Loss? {
+  if has_agent_run_into_comment(line) { return :run_into_comment }
+
+  // Commenting out one name in a list of them moves no rules, and nor does a repeat of the list.
+  if @since is :only_comments or not has_spoiled_agent(line) { return none }
+  if listed_keys([line.uncommented()]).has_all(@keys) { none } else { :spoiled }
+}
+
+fn OpenGroup.note_lost_agent(edit self, line: Line) {
+  loss = @loss_on(line) else return
+
+  // A spoiled line gives way to the next lost one, but one that's run into a comment never does.
+  if @lost_agents.last()?.loss == :spoiled { _ = @lost_agents.pop() }
+  @lost_agents.push(LostAgent { line, loss })
+}
+
+// Takes a file's lines from its first User-agent line on.
+fn joined_group_warnings(grouped: [Line]) -> List<Warning> {
+  claim every warning in result { warning.mistake is :joined_crawlers(_) | :joined_rules(_) }
+
+  first = grouped.first() else return []
+  var group = OpenGroup { agent_line_number: first.number, keys: listed_keys(grouped) }
+  var found = List<Warning>()
+  for index, line in grouped {
     match line.field() {
-      some(:user_agent) => {
-        if since is not :only_comments {
-          keys = listed_keys(file[index..])
-          if since is :gap and agent_line_number is some(above) and not keys.has_all(keys_above) {
-            found.push(Warning { line, mistake: :joined_crawlers(above) })
-          }
-
-          keys_above = keys
-        }
-
-        agent_line_number = line.number
-        since = :only_comments
-        run_in_agents.clear()
-        lost_agent = none
+      some(:user_agent) => if group.read_agent(grouped[index..]) is some(warning) {
+        found.push(warning)
       }
-      some(:allow | :disallow) => {
-        var waiting = replace(edit run_in_agents, [])
-        if lost_agent.take() is some(lost) { waiting.push(lost) }
-        match agent_line_number {
-          some(above) => for lost in waiting {
-            found.push(Warning { line: lost, mistake: :joined_rules(above) })
-          }
-          none => found.push(Warning { line, mistake: :rule_without_group })
-        }
-
-        since = :rule
-      }
-      else => if since is :only_comments and not continues_list(line) { since = :gap }
+      some(:allow | :disallow) => found.append(group.read_rule())
+      else => if group.since is :only_comments and not continues_list(line) { group.since = :gap }
     }
 
-    if has_agent_run_into_comment(line) {
-      run_in_agents.push(line)
-      lost_agent = none
-      continue
-    }
-
-    // Commenting out one name in a list of them moves no rules.
-    if since is not :only_comments
-        and has_lost_agent(line)
-        and not listed_keys([line.uncommented()]).has_all(keys_above) {
-      lost_agent = line
-    }
+    group.note_lost_agent(line)
   }
 
   found
+}
+
+fn group_warnings(file: [Line]) -> List<Warning> {
+  claim every warning in result { warning.mistake is not :oversized_file }
+
+  start = file.find_where(line => line.field() == :user_agent) else file.size
+  early_rules = file[..start].filter(line => line.field() is some(:allow | :disallow))
+  early_rules.map(line => Warning { line, mistake: :rule_without_group })
+    + joined_group_warnings(file[start..])
 }
 
 // Google reads no more of a file than this.

@@ -35,7 +35,7 @@ test "other ignored lines are reported too" {
 }
 
 test "a value that can't mean what it says is reported" {
-  expect mistakes_in("Disallow: " + each("admin", "https://a.example/b")) == [:path_never_matches]
+  expect mistakes_in("Disallow: " + each("admin", "https://a.example/b")) == [:wrong_path_start]
   expect mistakes_in("User-agent:" + each("", "*bot")) == [:no_name]
   expect mistakes_in("User-agent: Googlebot, Bingbot") == [:name_cut_short("Googlebot")]
   expect mistakes_in(each("User-agent: a Disallow: /", "Allow: /aUser-agent: b")) == [:two_fields]
