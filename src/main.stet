@@ -3,8 +3,9 @@ import io
 import printf
 import ./crawlers { Crawler }
 import ./expectations { Expectation, Source }
-import ./report { Totals }
+import ./report
 import ./sites { Folder, Unreadable }
+import ./totals { Totals }
 
 // Shows which pages a robots.txt edit would open or close to each crawler.
 // Each FOLDER is a site, with old.txt, proposed.txt and pages.txt, or a folder of such sites.
