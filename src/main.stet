@@ -1,9 +1,9 @@
 import cli
 import io
 import printf
+import ./audits
 import ./crawlers { Crawler }
 import ./expectations { Expectation, Source }
-import ./report
 import ./sites { Folder, Unreadable }
 import ./totals { Totals }
 
@@ -29,7 +29,7 @@ Options is cli.Cli {
 }
 
 // A site that couldn't be read is never reported on.
-claim before report.audit(name, site, _, _, _) {
+claim before audits.audit(name, site, _, _, _) {
   any Folder.read_site(folder, _) returned contents { folder.name == name and contents == site }
 }
 
@@ -51,15 +51,15 @@ spec fn has_searched(path: Path) -> Bool {
 spec fn has_failed_to_read() -> Bool { sites.find failed _ or Folder.read_site failed _ }
 
 spec fn has_read_a_change(chosen: [Crawler]) -> Bool {
-  any Folder.read_site(_, _) returned site { report.has_changed_verdict(site, chosen) }
+  any Folder.read_site(_, _) returned site { audits.has_changed_verdict(site, chosen) }
 }
 
 spec fn has_read_a_departure(chosen: [Crawler]) -> Bool {
-  any Folder.read_site(_, _) returned site { report.has_departure(site, chosen) }
+  any Folder.read_site(_, _) returned site { audits.has_departure(site, chosen) }
 }
 
 spec fn has_read_a_mistake() -> Bool {
-  any Folder.read_site(_, _) returned site { report.has_proposed_warning(site) }
+  any Folder.read_site(_, _) returned site { audits.has_proposed_warning(site) }
 }
 
 spec fn reads_every_site() -> Bool {
@@ -112,7 +112,7 @@ fn audit_folder(
       continue
     }
 
-    report.audit(folder.name, site, chosen, is_brief, edit totals)
+    audits.audit(folder.name, site, chosen, is_brief, edit totals)
   }
 }
 

@@ -1,0 +1,36 @@
+// The lemmas behind the claims in comparisons.stet.
+part of comparisons
+
+proof fn count_of_filter(listed: [Page], is_kept: fn(Page) -> Bool, is_counted: fn(Page) -> Bool) {
+  claim listed.filter(is_kept).count(is_counted)
+    == listed.count(page => is_kept(page) and is_counted(page))
+
+  if listed.size > 0 {
+    count_of_filter(listed[..listed.size - 1], is_kept, is_counted)
+  }
+}
+
+proof fn changes_add_up(
+  proposal: Edit,
+  key: Str,
+  listed: [Page],
+  found: [Change],
+  unexpected: [Change],
+) {
+  require found.map(change => change.page) == listed.filter(page => flips(proposal, key, page))
+  require unexpected == found.filter(change => not meets(proposal, key, change.page))
+  claim unexpected.size
+    == listed.count(page => flips(proposal, key, page) and not meets(proposal, key, page))
+  claim found.size - unexpected.size
+    == listed.count(page => flips(proposal, key, page) and meets(proposal, key, page))
+
+  changed_pages = found.map(change => change.page)
+  count_of_filter(listed, page => flips(proposal, key, page), page => meets(proposal, key, page))
+  count_of_filter(
+    listed,
+    page => flips(proposal, key, page),
+    page => not meets(proposal, key, page),
+  )
+  prove unexpected.size == changed_pages.count(page => not meets(proposal, key, page))
+  prove found.size - unexpected.size == changed_pages.count(page => meets(proposal, key, page))
+}
