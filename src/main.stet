@@ -29,18 +29,20 @@ Options is cli.Cli {
 }
 
 // A site that couldn't be read is never reported on.
-claim before audits.audit(name, site, _, _, _) {
+claim before audits.audit(name, site, _, _) {
   any Folder.read_site(folder, _) returned contents { folder.name == name and contents == site }
 }
 
 fn exit_code(totals: Totals) -> u8 {
   if totals.unreadable > 0 { return 2 }
-  if totals.other_changes > 0 or totals.unmet > 0 or totals.proposed_warnings > 0 { 1 } else { 0 }
+  if totals.has_departures() or totals.proposed_warnings > 0 { 1 } else { 0 }
 }
 
-fn report_unreadable(problem: Unreadable, edit totals: Totals) {
+fn report_unreadable(problem: Unreadable) -> Totals {
+  claim result == Totals { unreadable: 1 }
+
   io.print_error("robots-audit: {printf.replace_control_chars(problem.message)}")
-  totals.unreadable += 1
+  Totals { unreadable: 1 }
 }
 
 spec fn has_searched(path: Path) -> Bool {
@@ -68,52 +70,53 @@ spec fn reads_every_site() -> Bool {
   }
 }
 
+// True if the totals, which set the exit code, stand for all that has been read.
+spec fn sums_up(totals: Totals, chosen: [Crawler]) -> Bool {
+  (totals.unreadable > 0) == has_failed_to_read()
+    and totals.has_changes() == has_read_a_change(chosen)
+    and totals.has_departures() == has_read_a_departure(chosen)
+    and (totals.proposed_warnings > 0) == has_read_a_mistake()
+}
+
+fn audit_site(
+  folder: Folder,
+  chosen: [Crawler],
+  policy: List<Expectation>?,
+  is_brief: Bool,
+) -> Totals {
+  claim Folder.read_site(folder) called
+  claim sums_up(result, chosen)
+  claim if policy is none { has_read_a_departure(chosen) == has_read_a_change(chosen) }
+
+  site = folder.read_site(policy) catch problem { return report_unreadable(problem) }
+  audits.audit(folder.name, site, chosen, is_brief)
+}
+
 fn audit_folder(
   top: Folder,
   chosen: [Crawler],
   policy: List<Expectation>?,
   is_brief: Bool,
-  edit totals: Totals,
-) {
+) -> Totals {
   claim has_searched(top.path)
   claim reads_every_site()
-  claim totals.unreadable >= old totals.unreadable
-  claim (totals.unreadable > old totals.unreadable) == has_failed_to_read()
-  claim totals.opened >= old totals.opened, totals.closed >= old totals.closed
-  claim (totals.opened + totals.closed > old totals.opened + old totals.closed)
-    == has_read_a_change(chosen)
-  claim totals.other_changes >= old totals.other_changes, totals.unmet >= old totals.unmet
-  claim (totals.departures() > (old totals).departures()) == has_read_a_departure(chosen)
+  claim sums_up(result, chosen)
   claim if policy is none { has_read_a_departure(chosen) == has_read_a_change(chosen) }
-  claim totals.proposed_warnings >= old totals.proposed_warnings
-  claim (totals.proposed_warnings > old totals.proposed_warnings) == has_read_a_mistake()
 
   found = sites.find(top, has_policy: policy is not none) catch problem {
-    return report_unreadable(problem, edit totals)
+    return report_unreadable(problem)
   }
 
+  var totals = Totals {}
   for done, folder in found {
     // A site that can't be read doesn't stop the next from being tried.
     invariant every earlier in found[..done] { Folder.read_site(earlier) called }
+    invariant sums_up(totals, chosen)
 
-    // The prover can find these by itself, but takes over a minute.
-    invariant totals.opened >= old totals.opened,
-      totals.closed >= old totals.closed,
-      totals.other_changes >= old totals.other_changes,
-      totals.unmet >= old totals.unmet,
-      totals.proposed_warnings >= old totals.proposed_warnings,
-      (totals.proposed_warnings > old totals.proposed_warnings) == has_read_a_mistake(),
-      (totals.opened + totals.closed > old totals.opened + old totals.closed)
-        == has_read_a_change(chosen),
-      (totals.departures() > (old totals).departures()) == has_read_a_departure(chosen)
-
-    site = folder.read_site(policy) catch problem {
-      report_unreadable(problem, edit totals)
-      continue
-    }
-
-    audits.audit(folder.name, site, chosen, is_brief, edit totals)
+    totals.add(audit_site(folder, chosen, policy, is_brief))
   }
+
+  totals
 }
 
 // Returns none if no file was given, which isn't the same as an empty one.
@@ -160,28 +163,16 @@ fn audit_all(options: Options) -> u8 {
     result == if has_read_a_change(options.chosen) or has_read_a_mistake() { 1 } else { 0 }
   }
 
-  var totals = Totals {}
   policy = read_policy(options.policy_files) catch problem {
-    report_unreadable(problem, edit totals)
-    return exit_code(totals)
+    return exit_code(report_unreadable(problem))
   }
 
+  var totals = Totals {}
   for folder in options.folders {
-    invariant totals.unreadable >= 0,
-      totals.opened >= 0,
-      totals.closed >= 0,
-      totals.other_changes >= 0,
-      totals.unmet >= 0,
-      totals.proposed_warnings >= 0
-
-    // The totals, which set the exit code, stand for all that has been read so far.
-    invariant (totals.unreadable > 0) == has_failed_to_read(),
-      (totals.opened + totals.closed > 0) == has_read_a_change(options.chosen),
-      (totals.departures() > 0) == has_read_a_departure(options.chosen),
-      (totals.proposed_warnings > 0) == has_read_a_mistake()
+    invariant sums_up(totals, options.chosen)
 
     top = Folder { name: folder.text(), path: folder.path() }
-    audit_folder(top, options.chosen, policy, options.is_brief, edit totals)
+    totals.add(audit_folder(top, options.chosen, policy, options.is_brief))
   }
 
   Console.print(totals.summary())

@@ -9,6 +9,7 @@ import ./lines { Line }
 import ./outlines { Outline }
 import ./pages { Page }
 import ./rules { Rule, verdict }
+import ./totals { Totals }
 import ./warnings { Warning }
 
 // The files come from the web, so nothing in them may act on the terminal.
@@ -109,10 +110,10 @@ pub fn print_crawler(
   print_unmet(proposal, crawler, unmet, outline)
 }
 
-pub fn print_change_count(has_changes: Bool, expected_changes: Int) {
-  if not has_changes { print(1, "no verdict changes") }
-  if expected_changes > 0 {
-    print(1, "{expected_changes.with_noun("verdict", "verdicts")} changed as expected")
+pub fn print_change_count(site_totals: Totals) {
+  if not site_totals.has_changes() { print(1, "no verdict changes") }
+  if site_totals.expected_changes > 0 {
+    print(1, "{site_totals.expected_changes.with_noun("verdict", "verdicts")} changed as expected")
   }
 }
 

@@ -10,27 +10,15 @@ proof fn count_of_filter(listed: [Page], is_kept: fn(Page) -> Bool, is_counted: 
   }
 }
 
-proof fn changes_add_up(
-  proposal: Edit,
-  key: Str,
-  listed: [Page],
-  found: [Change],
-  unexpected: [Change],
-) {
-  require found.map(change => change.page) == listed.filter(page => flips(proposal, key, page))
-  require unexpected == found.filter(change => not meets(proposal, key, change.page))
-  claim unexpected.size
-    == listed.count(page => flips(proposal, key, page) and not meets(proposal, key, page))
-  claim found.size - unexpected.size
-    == listed.count(page => flips(proposal, key, page) and meets(proposal, key, page))
+proof fn Effect.changes_add_up(self, listed: [Page], found: [Change], unexpected: [Change]) {
+  require found.map(change => change.page) == listed.filter(page => @flips(page))
+  require unexpected == found.filter(change => not @meets(change.page))
+  claim unexpected.size == listed.count(page => @flips(page) and not @meets(page))
+  claim found.size - unexpected.size == listed.count(page => @flips(page) and @meets(page))
 
   changed_pages = found.map(change => change.page)
-  count_of_filter(listed, page => flips(proposal, key, page), page => meets(proposal, key, page))
-  count_of_filter(
-    listed,
-    page => flips(proposal, key, page),
-    page => not meets(proposal, key, page),
-  )
-  prove unexpected.size == changed_pages.count(page => not meets(proposal, key, page))
-  prove found.size - unexpected.size == changed_pages.count(page => meets(proposal, key, page))
+  count_of_filter(listed, page => @flips(page), page => @meets(page))
+  count_of_filter(listed, page => @flips(page), page => not @meets(page))
+  prove unexpected.size == changed_pages.count(page => not @meets(page))
+  prove found.size - unexpected.size == changed_pages.count(page => @meets(page))
 }
