@@ -9,8 +9,7 @@ pub type Cause = gained_rule | lost_rule
 
 // A page, and the rule that decides it before and after the edit.
 pub data Change {
-  page: read Page,
-  page_index: Size,
+  page_index: Size,  // in the site's list
   before: read Rule?,
   after: read Rule?,
   cause: Cause,
@@ -40,13 +39,13 @@ spec fn Change.blames_an_edit(self, old_rules: [Rule], proposed_rules: [Rule]) -
 
 // Putting a lost rule back would undo the change. A gained rule would make the change by itself, or
 // else taking out the gained rules would undo it.
-spec fn Change.blame_matters(self, old_rules: [Rule], proposed_rules: [Rule]) -> Bool {
+spec fn Change.blame_matters(self, old_rules: [Rule], proposed_rules: [Rule], path: [u8]) -> Bool {
   rule = @responsible_rule() else return false
-  was_closed = closes(old_rules, @page.path)
+  was_closed = closes(old_rules, path)
   match @cause {
-    :lost_rule => closes(proposed_rules + [rule], @page.path) == was_closed
-    :gained_rule => closes(old_rules + [rule], @page.path) != was_closed
-      or closes(shared_rules(old_rules, proposed_rules), @page.path) == was_closed
+    :lost_rule => closes(proposed_rules + [rule], path) == was_closed
+    :gained_rule => closes(old_rules + [rule], path) != was_closed
+      or closes(shared_rules(old_rules, proposed_rules), path) == was_closed
   }
 }
 
@@ -73,15 +72,20 @@ fn cause_of(before: read Rule?, after: read Rule?, with_removals: read Rule?) ->
   if is_gained { :gained_rule } else { :lost_rule }
 }
 
-proof fn blame_is_sound(change: Change, old_rules: [Rule], proposed_rules: [Rule], kept: [Rule]) {
+proof fn blame_is_sound(
+  change: Change,
+  path: [u8],
+  old_rules: [Rule],
+  proposed_rules: [Rule],
+  kept: [Rule],
+) {
   require kept == shared_rules(old_rules, proposed_rules)
-  require change.before == deciding_rule(old_rules, change.page.path)
-  require change.after == deciding_rule(proposed_rules, change.page.path)
+  require change.before == deciding_rule(old_rules, path)
+  require change.after == deciding_rule(proposed_rules, path)
   require verdict(change.before) != verdict(change.after)
-  require change.cause
-    == cause_of(change.before, change.after, deciding_rule(kept, change.page.path))
+  require change.cause == cause_of(change.before, change.after, deciding_rule(kept, path))
   claim change.blames_an_edit(old_rules, proposed_rules)
-  claim change.blame_matters(old_rules, proposed_rules)
+  claim change.blame_matters(old_rules, proposed_rules, path)
 }
 
 proof fn untouched_page_keeps_its_verdict(old_rules: [Rule], proposed_rules: [Rule], path: [u8]) {
@@ -96,41 +100,39 @@ proof fn untouched_page_keeps_its_verdict(old_rules: [Rule], proposed_rules: [Ru
   claim closes(old_rules, path) == closes(proposed_rules, path)
 }
 
-pub fn find(
-  old_rules: [Rule],
-  proposed_rules: [Rule],
-  listed: [Page],
-  edit cache: Cache,
-) -> List<Change> {
-  from old_rules, proposed_rules, listed
-  proved require cache.listed == listed
-  claim cache.listed == listed
+pub fn find(old_rules: [Rule], proposed_rules: [Rule], edit cache: Cache) -> List<Change> {
+  from old_rules, proposed_rules
+  claim cache.listed == old cache.listed
+
+  claim every change in result {
+    cache.listed.get(change.page_index) is some(page)
+      and change.before == deciding_rule(old_rules, page.path)
+      and change.after == deciding_rule(proposed_rules, page.path)
+  }
 
   // Every page whose verdict changes is found, once and in order, and no other is.
-  claim result.map(change => change.page) == listed.filter(
+  claim result.map(change => cache.listed[change.page_index]) == cache.listed.filter(
     page => verdict(deciding_rule(old_rules, page.path))
       != verdict(deciding_rule(proposed_rules, page.path))
   )
 
-  claim every change in result {
-    listed.get(change.page_index) == change.page
-      and change.before == deciding_rule(old_rules, change.page.path)
-      and change.after == deciding_rule(proposed_rules, change.page.path)
-  }
-
-  claim result.count(change => verdict(change.after) is :open)
-    == listed.count(page => closes(old_rules, page.path) and not closes(proposed_rules, page.path))
-  claim result.count(change => verdict(change.after) is :closed)
-    == listed.count(page => not closes(old_rules, page.path) and closes(proposed_rules, page.path))
+  claim result.count(change => verdict(change.after) is :open) == cache.listed.count(
+    page => closes(old_rules, page.path) and not closes(proposed_rules, page.path)
+  )
+  claim result.count(change => verdict(change.after) is :closed) == cache.listed.count(
+    page => not closes(old_rules, page.path) and closes(proposed_rules, page.path)
+  )
 
   // Some rule is always blamed, and never one that the crawler has in both versions.
   claim every change in result { change.blames_an_edit(old_rules, proposed_rules) }
-  claim every change in result { change.blame_matters(old_rules, proposed_rules) }
+  claim every change in result {
+    change.blame_matters(old_rules, proposed_rules, cache.listed[change.page_index].path)
+  }
 
   gained_rules = missing_from(old_rules, proposed_rules)
   lost_rules = missing_from(proposed_rules, old_rules)
   if gained_rules.is_empty() and lost_rules.is_empty() {
-    prove every page in listed {
+    prove every page in cache.listed {
       closes(old_rules, page.path) == closes(proposed_rules, page.path)
     } by {
       untouched_page_keeps_its_verdict(old_rules, proposed_rules, page.path)
@@ -146,10 +148,12 @@ pub fn find(
   old_version = cache.add(old_rules)
   proposed = cache.add(proposed_rules)
   var found = List<Change>()
-  for at, page in listed {
+  for at in 0..cache.listed.size {
+    spec path = cache.listed[at].path
+
     // Most edits touch few rules, so this spares most pages from being matched against them all.
     if cache.deciding_rule(gained, at) is none and cache.deciding_rule(lost, at) is none {
-      proof untouched_page_keeps_its_verdict(old_rules, proposed_rules, page.path)
+      proof untouched_page_keeps_its_verdict(old_rules, proposed_rules, path)
       continue
     }
 
@@ -157,8 +161,8 @@ pub fn find(
     after = cache.deciding_rule(proposed, at)
     if verdict(before) == verdict(after) { continue }
     cause = cause_of(before, after, cache.deciding_rule(kept, at))
-    change = Change { page, page_index: at, before, after, cause }
-    proof blame_is_sound(change, old_rules, proposed_rules, common)
+    change = Change { page_index: at, before, after, cause }
+    proof blame_is_sound(change, path, old_rules, proposed_rules, common)
     found.push(change)
   }
 

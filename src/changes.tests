@@ -6,9 +6,9 @@ fn changes(old_text: Str, proposed_text: Str) -> List<Text> {
   old_rules = parse_rules(old_text)
   proposed_rules = parse_rules(proposed_text)
   var cache = Cache(listed)
-  find(old_rules, proposed_rules, listed, edit cache).map(change => {
+  find(old_rules, proposed_rules, edit cache).map(change => {
     rule = change.responsible_rule() else panic("no rule was blamed")
-    "{change.page.listed} {verdict(change.after).name} {change.cause.name} {rule.line.number}"
+    "{listed[change.page_index].listed} {verdict(change.after).name} {change.cause.name} {rule.line.number}"
   })
 }
 

@@ -6,7 +6,7 @@ import ./caches { Cache }
 import ./changes { Change }
 import ./crawlers { Crawler }
 import ./edits { Edit, Version }
-import ./expectations { Expectation, Expected, expected_verdict, for_key }
+import ./expectations { Expectation, PageExpectations, expected_verdict, for_key }
 import ./outlines { Outline }
 import ./pages { Page }
 import ./report
@@ -55,16 +55,17 @@ pub spec fn Effect.departs(self, listed: [Page]) -> Bool {
   }
 }
 
-fn unexpected_changes(found: [Change], expected: Expected) -> List<Change> {
+fn unexpected_changes(found: [Change], by_page: PageExpectations, listed: [Page]) -> List<Change> {
   from found
-  proved require every change in found { expected.listed.get(change.page_index) == change.page }
+  proved require by_page.are_for(listed), every change in found { change.page_index < listed.size }
   claim result == found.filter(
-    change => expected_verdict(expected.applying, change.page.path) != verdict(change.after)
+    change => expected_verdict(by_page.applying, listed[change.page_index].path)
+      != verdict(change.after)
   )
 
   var unexpected = List<Change>()
   for change in found {
-    if expected.of_page(change.page_index)?.verdict != verdict(change.after) {
+    if by_page.of_page(change.page_index)?.verdict != verdict(change.after) {
       unexpected.push(change)
     }
   }
@@ -73,52 +74,48 @@ fn unexpected_changes(found: [Change], expected: Expected) -> List<Change> {
 }
 
 // Counts one crawler's changes, and has the report show what departs from its expectations.
-fn compare(
-  proposal: Edit,
-  crawler: Crawler,
-  listed: [Page],
-  outline: Outline?,
-  edit cache: Cache,
-) -> Totals {
-  proved require cache.listed == listed
-  claim cache.listed == listed
+fn compare(proposal: Edit, crawler: Crawler, outline: Outline?, edit cache: Cache) -> Totals {
+  claim cache.listed == old cache.listed
 
   spec effect = effect_of(proposal, crawler.key)
   claim result.opened
-    == listed.count(page => effect.was_closed(page) and not effect.is_closed(page))
+    == cache.listed.count(page => effect.was_closed(page) and not effect.is_closed(page))
   claim result.closed
-    == listed.count(page => not effect.was_closed(page) and effect.is_closed(page))
-  claim result.has_changes() == effect.flips_any(listed)
+    == cache.listed.count(page => not effect.was_closed(page) and effect.is_closed(page))
+  claim result.has_changes() == effect.flips_any(cache.listed)
 
   // Each change is counted as expected, or else listed just as it would be with no expectations.
-  claim result.expected_changes == listed.count(page => effect.flips(page) and effect.meets(page))
-  claim result.other_changes == listed.count(page => effect.flips(page) and not effect.meets(page))
+  claim result.expected_changes
+    == cache.listed.count(page => effect.flips(page) and effect.meets(page))
+  claim result.other_changes
+    == cache.listed.count(page => effect.flips(page) and not effect.meets(page))
   claim report.print_crawler.calls.size == 1
   claim before report.print_crawler(unexpected: shown) {
-    any changes.find(old_version, new_version, judged, _) returned all {
+    any changes.find(old_version, new_version, searched) returned all {
       old_version == proposal.before.robots.rules_for(crawler)
         and new_version == proposal.after.robots.rules_for(crawler)
-        and judged == listed
-        and shown == all.filter(change => not effect.meets(change.page))
+        and searched.listed == old cache.listed
+        and shown == all.filter(change => not effect.meets(searched.listed[change.page_index]))
     }
   }
 
-  claim result.unmet == listed.count(page => effect.contradicts(page))
-  claim result.has_departures() == effect.departs(listed)
+  claim result.unmet == cache.listed.count(page => effect.contradicts(page))
+  claim result.has_departures() == effect.departs(cache.listed)
   claim result.unreadable == 0, result.proposed_warnings == 0
 
   old_rules = proposal.before.robots.rules_for(crawler)
   proposed_rules = proposal.after.robots.rules_for(crawler)
-  found = changes.find(old_rules, proposed_rules, listed, edit cache)
+  found = changes.find(old_rules, proposed_rules, edit cache)
   applying = expectations.for_crawler(proposal.expectations, crawler)
-  expected = Expected(applying, listed, edit cache)
-  unexpected = unexpected_changes(found, expected)
-  prove found.map(change => change.page) == listed.filter(page => effect.flips(page))
-  prove unexpected == found.filter(change => not effect.meets(change.page))
-  proof effect.changes_add_up(listed, found, unexpected)
+  by_page = PageExpectations(applying, edit cache)
+  unexpected = unexpected_changes(found, by_page, cache.listed)
+  prove found.map(change => cache.listed[change.page_index])
+    == cache.listed.filter(page => effect.flips(page))
+  prove unexpected == found.filter(change => not effect.meets(cache.listed[change.page_index]))
+  proof effect.changes_add_up(cache.listed, found, unexpected)
 
-  unmet = expectations.find_unmet(expected, proposed_rules, edit cache)
-  report.print_crawler(proposal, crawler, unexpected, unmet, outline)
+  unmet = expectations.find_unmet(by_page, proposed_rules, edit cache)
+  report.print_crawler(proposal, crawler, unexpected, unmet, cache.listed, outline)
   Totals {
     opened: found.count(change => verdict(change.after) is :open),
     closed: found.count(change => verdict(change.after) is :closed),
@@ -144,17 +141,18 @@ pub fn compare_all(
 
   // Each crawler is compared, even after another has shown a change.
   claim compare.calls.size == compared.size
-  claim every crawler in compared { compare(proposal, crawler, listed) called }
+  claim every crawler in compared { compare(proposal, crawler) called }
+  claim before compare(cache: given) { given.listed == listed }
 
   var totals = Totals {}, cache = Cache(listed)
   for done, crawler in compared {
-    invariant every earlier in compared[..done] { compare(proposal, earlier, listed) called }
+    invariant every earlier in compared[..done] { compare(proposal, earlier) called }
     invariant totals.has_changes()
       == any earlier in compared[..done] { effect_of(proposal, earlier.key).flips_any(listed) }
     invariant totals.has_departures()
       == any earlier in compared[..done] { effect_of(proposal, earlier.key).departs(listed) }
 
-    totals.add(compare(proposal, crawler, listed, outline, edit cache))
+    totals.add(compare(proposal, crawler, outline, edit cache))
   }
 
   totals

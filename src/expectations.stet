@@ -119,26 +119,27 @@ pub fn for_page(applying: [Expectation], path: [u8]) -> read Expectation? {
 }
 
 // One crawler's lines, and the position of the one that decides each of a site's pages.
-pub type Expected {
-  pub readonly applying: [Expectation],
-  pub readonly listed: [Page],
-  positions: List<Int?>,
-}
-  claim caches.are_last_matches(@positions, @applying.map(line => line.pattern), @listed)
+pub type PageExpectations { pub readonly applying: [Expectation], positions: List<Int?> }
 
-pub fn Expected.new(applying: [Expectation], listed: [Page], edit cache: Cache) -> Expected {
-  from applying, listed
-  proved require cache.listed == listed
-  claim cache.listed == listed, result.listed == listed, result.applying == applying
-
-  positions = cache.last_matches(applying.map(line => line.pattern))
-  Expected { applying, listed, positions }
+pub spec fn PageExpectations.are_for(self, listed: [Page]) -> Bool {
+  caches.are_last_matches(@positions, @applying.map(line => line.pattern), listed)
 }
 
-pub fn Expected.of_page(self, page_index: Size) -> read Expectation? {
-  proved require page_index < @listed.size
-  claim result == for_page(@applying, @listed[page_index].path)
-  claim result?.verdict == expected_verdict(@applying, @listed[page_index].path)
+pub fn PageExpectations.new(applying: [Expectation], edit cache: Cache) -> PageExpectations {
+  from applying
+  claim cache.listed == old cache.listed, result.applying == applying, result.are_for(cache.listed)
+
+  PageExpectations { applying, positions: cache.last_matches(applying.map(line => line.pattern)) }
+}
+
+pub fn PageExpectations.of_page(self, page_index: Size) -> read Expectation? {
+  proved require page_index < @positions.size
+  claim every listed: List<Page> {
+    if @are_for(listed) {
+      result == for_page(@applying, listed[page_index].path)
+        and result?.verdict == expected_verdict(@applying, listed[page_index].path)
+    }
+  }
 
   @applying[try @positions[page_index]]
 }
@@ -159,28 +160,33 @@ pub proof fn last_line_decides(all: [Expectation], key: Str, path: [u8], verdict
 }
 
 // A page whose proposed verdict contradicts its expectation, and the rule that decides it.
-pub data Unmet { page: read Page, expectation: read Expectation, deciding: read Rule? }
+pub data Unmet { page_index: Size, expectation: read Expectation, deciding: read Rule? }
 
 pub spec fn is_unmet(applying: [Expectation], proposed_rules: [Rule], page: Page) -> Bool {
   expected_verdict(applying, page.path) is some(expected)
     and (expected is :closed) != closes(proposed_rules, page.path)
 }
 
-pub fn find_unmet(expected: Expected, proposed_rules: [Rule], edit cache: Cache) -> List<Unmet> {
-  from expected, proposed_rules
-  proved require cache.listed == expected.listed
+pub fn find_unmet(
+  by_page: PageExpectations,
+  proposed_rules: [Rule],
+  edit cache: Cache,
+) -> List<Unmet> {
+  from by_page, proposed_rules
+  proved require by_page.are_for(cache.listed)
   claim cache.listed == old cache.listed
-  claim result.map(unmet => unmet.page)
-    == expected.listed.filter(page => is_unmet(expected.applying, proposed_rules, page))
+  claim every unmet in result { unmet.page_index < cache.listed.size }
+  claim result.map(unmet => cache.listed[unmet.page_index])
+    == cache.listed.filter(page => is_unmet(by_page.applying, proposed_rules, page))
 
-  if expected.applying.is_empty() { return [] }
+  if by_page.applying.is_empty() { return [] }
   proposed = cache.add(proposed_rules)
   var found = List<Unmet>()
-  for at, page in expected.listed {
-    expectation = expected.of_page(at) else continue
-    deciding = cache.deciding_rule(proposed, at)
+  for page_index in 0..cache.listed.size {
+    expectation = by_page.of_page(page_index) else continue
+    deciding = cache.deciding_rule(proposed, page_index)
     if rules.verdict(deciding) != expectation.verdict {
-      found.push(Unmet { page, expectation, deciding })
+      found.push(Unmet { page_index, expectation, deciding })
     }
   }
 

@@ -18,7 +18,8 @@ fn print(depth: Size, text: Str) {
 }
 
 // Lists a block's pages. The site has an outline only with --brief.
-fn print_pages(block: [read Page], outline: Outline?) {
+fn print_pages(page_indexes: [Size], listed: [Page], outline: Outline?) {
+  block: List<read Page> = page_indexes.map(index => listed[index])
   match outline {
     some(site) => for entry in outlines.shorten(block, site) { print(4, entry.text()) }
     none => for page in block { print(4, page.listed) }
@@ -61,7 +62,13 @@ fn print_reason(proposal: Edit, crawler: Crawler, change: Change, page_count: In
 }
 
 // Pages are listed together if the same two lines decide them, and the same one is to blame.
-fn print_changes(proposal: Edit, crawler: Crawler, found: [Change], outline: Outline?) {
+fn print_changes(
+  proposal: Edit,
+  crawler: Crawler,
+  found: [Change],
+  listed: [Page],
+  outline: Outline?,
+) {
   var by_reason = Map<(Int?, Int?, Cause), List<Size>>()
   for index, change in found {
     reason = (change.before?.line.number, change.after?.line.number, change.cause)
@@ -70,12 +77,18 @@ fn print_changes(proposal: Edit, crawler: Crawler, found: [Change], outline: Out
 
   for _, indexes in by_reason {
     print_reason(proposal, crawler, found[indexes[0]], indexes.size)
-    print_pages(indexes.map(index => found[index].page), outline)
+    print_pages(indexes.map(index => found[index].page_index), listed, outline)
   }
 }
 
 // Pages are listed together if they have the same expectation, and the same rule decides them.
-fn print_unmet(proposal: Edit, crawler: Crawler, found: [Unmet], outline: Outline?) {
+fn print_unmet(
+  proposal: Edit,
+  crawler: Crawler,
+  found: [Unmet],
+  listed: [Page],
+  outline: Outline?,
+) {
   var by_reason = Map<(Text, Int?), List<Size>>()
   for index, unmet in found {
     reason = (unmet.expectation.place(), unmet.deciding?.line.number)
@@ -87,7 +100,7 @@ fn print_unmet(proposal: Edit, crawler: Crawler, found: [Unmet], outline: Outlin
     page_count = indexes.size.with_noun("page", "pages")
     print(2, "UNMET: {page_count} should be {first.expectation.verdict.name}, by {place}")
     print(3, "now: {explain(proposal.after, first.deciding, crawler)}")
-    print_pages(indexes.map(index => found[index].page), outline)
+    print_pages(indexes.map(index => found[index].page_index), listed, outline)
   }
 }
 
@@ -100,14 +113,15 @@ pub fn print_crawler(
   crawler: Crawler,
   unexpected: [Change],
   unmet: [Unmet],
+  listed: [Page],
   outline: Outline?,
 ) {
   claim print_changes.calls.size == 1
   claim before print_changes(found: shown) { shown == unexpected }
 
   if unexpected.size > 0 or unmet.size > 0 { print(1, heading(proposal, crawler)) }
-  print_changes(proposal, crawler, unexpected, outline)
-  print_unmet(proposal, crawler, unmet, outline)
+  print_changes(proposal, crawler, unexpected, listed, outline)
+  print_unmet(proposal, crawler, unmet, listed, outline)
 }
 
 pub fn print_change_count(site_totals: Totals) {
