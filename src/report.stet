@@ -1,7 +1,7 @@
 // Prints a site's part of the report.
 
 import printf
-import ./changes { Cause, Change }
+import ./changes { Change }
 import ./crawlers { Crawler }
 import ./edits { Edit, Version }
 import ./expectations { Expectation, Unmet }
@@ -18,8 +18,7 @@ fn print(depth: Size, text: Str) {
 }
 
 // Lists a block's pages. The site has an outline only with --brief.
-fn print_pages(page_indexes: [Size], listed: [Page], outline: Outline?) {
-  block: List<read Page> = page_indexes.map(index => listed[index])
+fn print_pages(block: [read Page], outline: Outline?) {
   match outline {
     some(site) => for entry in outlines.shorten(block, site) { print(4, entry.text()) }
     none => for page in block { print(4, page.listed) }
@@ -69,15 +68,11 @@ fn print_changes(
   listed: [Page],
   outline: Outline?,
 ) {
-  var by_reason = Map<(Int?, Int?, Cause), List<Size>>()
-  for index, change in found {
-    reason = (change.before?.line.number, change.after?.line.number, change.cause)
-    by_reason.get_or_insert(reason, []).push(index)
-  }
-
-  for _, indexes in by_reason {
-    print_reason(proposal, crawler, found[indexes[0]], indexes.size)
-    print_pages(indexes.map(index => found[index].page_index), listed, outline)
+  blocks =
+    found.group_by(change => (change.before?.line.number, change.after?.line.number, change.cause))
+  for _, block in blocks {
+    print_reason(proposal, crawler, block[0], block.size)
+    print_pages(block.map(change => listed[change.page_index]), outline)
   }
 }
 
@@ -89,18 +84,13 @@ fn print_unmet(
   listed: [Page],
   outline: Outline?,
 ) {
-  var by_reason = Map<(Text, Int?), List<Size>>()
-  for index, unmet in found {
-    reason = (unmet.expectation.place(), unmet.deciding?.line.number)
-    by_reason.get_or_insert(reason, []).push(index)
-  }
-
-  for (place, _), indexes in by_reason {
-    first = found[indexes[0]]
-    page_count = indexes.size.with_noun("page", "pages")
-    print(2, "UNMET: {page_count} should be {first.expectation.verdict.name}, by {place}")
-    print(3, "now: {explain(proposal.after, first.deciding, crawler)}")
-    print_pages(indexes.map(index => found[index].page_index), listed, outline)
+  blocks = found.group_by(unmet => (unmet.expectation.place(), unmet.deciding?.line.number))
+  for _, block in blocks {
+    Unmet { expectation, deciding, .. } = block[0]
+    page_count = block.size.with_noun("page", "pages")
+    print(2, "UNMET: {page_count} should be {expectation.verdict.name}, by {expectation.place()}")
+    print(3, "now: {explain(proposal.after, deciding, crawler)}")
+    print_pages(block.map(unmet => listed[unmet.page_index]), outline)
   }
 }
 
