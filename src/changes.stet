@@ -26,7 +26,8 @@ spec fn includes(version: [Rule], directive: Directive) -> Bool {
   any rule in version { rule.directive == directive }
 }
 
-spec fn shared_rules(old_rules: [Rule], proposed_rules: [Rule]) -> [Rule] {
+// A rule is kept if the crawler has it in both versions.
+spec fn rules_kept(old_rules: [Rule], proposed_rules: [Rule]) -> [Rule] {
   proposed_rules.filter(rule => includes(old_rules, rule.directive))
 }
 
@@ -45,7 +46,7 @@ spec fn Change.blame_matters(self, old_rules: [Rule], proposed_rules: [Rule], pa
   match @cause {
     :lost_rule => closes(proposed_rules + [rule], path) == was_closed
     :gained_rule => closes(old_rules + [rule], path) != was_closed
-      or closes(shared_rules(old_rules, proposed_rules), path) == was_closed
+      or closes(rules_kept(old_rules, proposed_rules), path) == was_closed
   }
 }
 
@@ -56,8 +57,8 @@ fn missing_from(version: [Rule], others: [Rule]) -> List<Rule> {
   others.filter(rule => not present.has(rule.directive))
 }
 
-fn kept_rules(old_rules: [Rule], proposed_rules: [Rule]) -> List<Rule> {
-  claim result == shared_rules(old_rules, proposed_rules)
+fn kept_from(old_rules: [Rule], proposed_rules: [Rule]) -> List<Rule> {
+  claim result == rules_kept(old_rules, proposed_rules)
 
   present = directives(old_rules)
   proposed_rules.filter(rule => present.has(rule.directive))
@@ -79,7 +80,7 @@ proof fn blame_is_sound(
   proposed_rules: [Rule],
   kept: [Rule],
 ) {
-  require kept == shared_rules(old_rules, proposed_rules)
+  require kept == rules_kept(old_rules, proposed_rules)
   require change.before == deciding_rule(old_rules, path)
   require change.after == deciding_rule(proposed_rules, path)
   require verdict(change.before) != verdict(change.after)
@@ -141,10 +142,10 @@ pub fn find(old_rules: [Rule], proposed_rules: [Rule], edit cache: Cache) -> Lis
     return []
   }
 
-  common = kept_rules(old_rules, proposed_rules)
+  kept_rules = kept_from(old_rules, proposed_rules)
   gained = cache.add(gained_rules)
   lost = cache.add(lost_rules)
-  kept = cache.add(common)
+  kept = cache.add(kept_rules)
   old_version = cache.add(old_rules)
   proposed = cache.add(proposed_rules)
   var found = List<Change>()
@@ -162,7 +163,7 @@ pub fn find(old_rules: [Rule], proposed_rules: [Rule], edit cache: Cache) -> Lis
     if verdict(before) == verdict(after) { continue }
     cause = cause_of(before, after, cache.deciding_rule(kept, at))
     change = Change { page_index: at, before, after, cause }
-    proof blame_is_sound(change, path, old_rules, proposed_rules, common)
+    proof blame_is_sound(change, path, old_rules, proposed_rules, kept_rules)
     found.push(change)
   }
 

@@ -163,8 +163,8 @@ pub proof fn last_line_decides(all: [Expectation], key: Str, path: [u8], verdict
 pub data Unmet { page_index: Size, expectation: read Expectation, deciding: read Rule? }
 
 pub spec fn is_unmet(applying: [Expectation], proposed_rules: [Rule], page: Page) -> Bool {
-  expected_verdict(applying, page.path) is some(expected)
-    and (expected is :closed) != closes(proposed_rules, page.path)
+  expected_verdict(applying, page.path) is some(wanted)
+    and (wanted is :closed) != closes(proposed_rules, page.path)
 }
 
 pub fn find_unmet(

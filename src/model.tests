@@ -221,7 +221,7 @@ data Report {
   lines: List<Text> = [],
   opened: Int = 0,
   closed: Int = 0,
-  expected: Int = 0,
+  expected_changes: Int = 0,
   unmet: Int = 0,
 }
 
@@ -235,7 +235,7 @@ fn ModelSite.changes(self, bot: Bot, edit report: Report) -> Map<Reason, List<Mo
     is_open = reason.effect == "OPENS"
     if is_open { report.opened += 1 } else { report.closed += 1 }
     if @expectation(bot, page)?.line.rule.allows == is_open {
-      report.expected += 1
+      report.expected_changes += 1
     } else {
       changes.get_or_insert(reason, []).push(page)
     }
@@ -321,7 +321,7 @@ fn ModelSite.page_lines(self, block: [ModelPage], is_brief: Bool) -> List<Text> 
   lines
 }
 
-fn ModelSite.expected_report(self, chosen: [Bot], is_brief: Bool) -> Report {
+fn ModelSite.report(self, chosen: [Bot], is_brief: Bool) -> Report {
   var report = Report {}
   for bot, name in @compared(chosen) {
     changes = @changes(bot, edit report)
@@ -345,8 +345,10 @@ fn ModelSite.expected_report(self, chosen: [Bot], is_brief: Bool) -> Report {
   }
 
   if report.opened + report.closed == 0 { report.lines.push("  no verdict changes") }
-  if report.expected > 0 {
-    report.lines.push("  {report.expected.with_noun("verdict", "verdicts")} changed as expected")
+  if report.expected_changes > 0 {
+    report.lines.push(
+      "  {report.expected_changes.with_noun("verdict", "verdicts")} changed as expected"
+    )
   }
 
   report
@@ -375,10 +377,10 @@ fn without_page_lists(result: CommandResult) -> CommandResult {
 fn ModelSite.check(self, chosen: [Bot], options: Str = "") {
   command = "a {options}" + chosen.map(bot => " -c '{bot.written}'").join("")
   result = run_command(command)
-  expected = @expected_report(chosen, is_brief: false)
+  model = @report(chosen, is_brief: false)
   expect result.stderr == ""
-  expect verdict_lines(result.stdout) == expected.lines.join("\n")
-  expect result.stdout.contains("({expected.closed} closed, {expected.opened} opened)")
+  expect verdict_lines(result.stdout) == model.lines.join("\n")
+  expect result.stdout.contains("({model.closed} closed, {model.opened} opened)")
 
   unmatched = @expectations
     .filter(
@@ -388,10 +390,9 @@ fn ModelSite.check(self, chosen: [Bot], options: Str = "") {
   expect result.stdout.lines().filter(line => line.starts_with("  UNMET")).join("\n")
     == unmatched.join("\n")
 
-  other = expected.opened + expected.closed - expected.expected
-  unmet = expected.unmet + unmatched.size
-  counts =
-    "Expected changes: {expected.expected}. Other changes: {other}. Unmet expectations: {unmet}.\n"
+  other = model.opened + model.closed - model.expected_changes
+  unmet = model.unmet + unmatched.size
+  counts = "Expected changes: {model.expected_changes}. Other changes: {other}. Unmet expectations: {unmet}.\n"
   expect result.stdout.cut_text(" in proposed files.\n").1
     == if options.is_empty() { "" } else { counts }
 
@@ -399,7 +400,7 @@ fn ModelSite.check(self, chosen: [Bot], options: Str = "") {
   expect result.exit_code == if needs_review { 1 } else { 0 }
 
   brief = run_command("{command} --brief")
-  expect verdict_lines(brief.stdout) == @expected_report(chosen, is_brief: true).lines.join("\n")
+  expect verdict_lines(brief.stdout) == @report(chosen, is_brief: true).lines.join("\n")
   expect without_page_lists(brief) == without_page_lists(result)
 }
 
@@ -468,7 +469,7 @@ test "crawlers with the same long lists get their own lines, whichever others ar
   old_rules: List<ModelRule>,
   proposed_rules: List<ModelRule>,
   odd_rule: ModelRule?,
-  expected: List<ModelRule>,
+  expectation_rules: List<ModelRule>,
   odd_expectation: ModelExpectation?,
 ) with scenarios {
   unused = ModelRule { allows: false, letters: [:b, :b, :b], is_anchored: true, is_escaped: false }
@@ -481,7 +482,7 @@ test "crawlers with the same long lists get their own lines, whichever others ar
       Section { bot, rules: odd_rules + proposed_rules + padding, others: [] },
     ])
     if bot is :general { continue }
-    lines += (expected + padding).map(rule => ModelExpectation {
+    lines += (expectation_rules + padding).map(rule => ModelExpectation {
       names: [Name { bot, is_upper: false }],
       rule,
     })
