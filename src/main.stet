@@ -4,6 +4,7 @@ import printf
 import ./audits
 import ./crawlers { Crawler }
 import ./expectations { Expectation, Source }
+import ./search
 import ./sites { Folder, Unreadable }
 import ./totals { Totals }
 
@@ -46,11 +47,11 @@ fn report_unreadable(problem: Unreadable) -> Totals {
 }
 
 spec fn has_searched(path: Path) -> Bool {
-  any sites.find(top, _) returned _ { top.path == path }
-    or any sites.find(top, _) failed _ { top.path == path }
+  any search.find(top, _) returned _ { top.path == path }
+    or any search.find(top, _) failed _ { top.path == path }
 }
 
-spec fn has_failed_to_read() -> Bool { sites.find failed _ or Folder.read_site failed _ }
+spec fn has_failed_to_read() -> Bool { search.find failed _ or Folder.read_site failed _ }
 
 spec fn has_read_a_change(chosen: [Crawler]) -> Bool {
   any Folder.read_site(_, _) returned site { audits.has_changed_verdict(site, chosen) }
@@ -65,7 +66,7 @@ spec fn has_read_a_mistake() -> Bool {
 }
 
 spec fn reads_every_site() -> Bool {
-  after sites.find(_, _) returned found {
+  after search.find(_, _) returned found {
     every folder in found { Folder.read_site(folder) called }
   }
 }
@@ -103,7 +104,7 @@ fn audit_folder(
   claim sums_up(result, chosen)
   claim if policy is none { has_read_a_departure(chosen) == has_read_a_change(chosen) }
 
-  found = sites.find(top, has_policy: policy is not none) catch problem {
+  found = search.find(top, has_policy: policy is not none) catch problem {
     return report_unreadable(problem)
   }
 
