@@ -47,8 +47,8 @@ fn report_unreadable(problem: Unreadable) -> Totals {
 }
 
 spec fn has_searched(path: Path) -> Bool {
-  any search.find(top, _) returned _ { top.path == path }
-    or any search.find(top, _) failed _ { top.path == path }
+  any search.find(top) returned _ { top.path == path }
+    or any search.find(top) failed _ { top.path == path }
 }
 
 spec fn has_failed_to_read() -> Bool { search.find failed _ or Folder.read_site failed _ }
@@ -65,9 +65,11 @@ spec fn has_read_a_mistake() -> Bool {
   any Folder.read_site(_, _) returned site { audits.has_proposed_warning(site) }
 }
 
-spec fn reads_every_site() -> Bool {
-  after search.find(_, _) returned found {
-    every folder in found { Folder.read_site(folder) called }
+spec fn reads_every_site(has_policy: Bool) -> Bool {
+  after search.find(_) returned found {
+    every folder in found {
+      (has_policy and folder.is_own_expectations) or Folder.read_site(folder) called
+    }
   }
 }
 
@@ -100,20 +102,23 @@ fn audit_folder(
   is_brief: Bool,
 ) -> Totals {
   claim has_searched(top.path)
-  claim reads_every_site()
+  claim reads_every_site(has_policy: policy is not none)
   claim sums_up(result, chosen)
   claim if policy is none { has_read_a_departure(chosen) == has_read_a_change(chosen) }
 
-  found = search.find(top, has_policy: policy is not none) catch problem {
-    return report_unreadable(problem)
-  }
+  found = search.find(top) catch problem { return report_unreadable(problem) }
 
+  has_policy = policy is not none
   var totals = Totals {}
   for done, folder in found {
     // A site that can't be read doesn't stop the next from being tried.
-    invariant every earlier in found[..done] { Folder.read_site(earlier) called }
+    invariant every earlier in found[..done] {
+      earlier.is_reported_with_its_site(has_policy) or Folder.read_site(earlier) called
+    }
+
     invariant sums_up(totals, chosen)
 
+    if folder.is_reported_with_its_site(has_policy) { continue }
     totals.add(audit_site(folder, chosen, policy, is_brief))
   }
 
@@ -147,7 +152,7 @@ fn audit_all(options: Options) -> u8 {
     every folder in options.folders { has_searched(folder.path()) }
   }
 
-  claim reads_every_site()
+  claim reads_every_site(has_policy: options.policy_files.size > 0)
 
   // Each site is held to the --expect files, so none is audited if one of those is bad.
   claim before Folder.read_site(_, given) { read_policy(options.policy_files) returned (given) }

@@ -11,11 +11,13 @@ spec fn is_site(names: [Text]) -> Bool {
 }
 
 spec fn is_found(found: [Folder], path: Path) -> Bool {
-  any folder in found { folder.path == path }
+  any folder in found { folder.path == path and not folder.is_own_expectations }
 }
 
 spec fn is_found_unsearchable(found: [Folder], path: Path) -> Bool {
-  any folder in found { folder.path == path and folder.search_error is not none }
+  any folder in found {
+    folder.path == path and not folder.is_own_expectations and folder.search_error is not none
+  }
 }
 
 spec fn was_plain_file(entry: Path) -> Bool {
@@ -38,31 +40,28 @@ spec fn was_no_other_site(entry: Path, site: Path) -> Bool {
 }
 
 // True if each of the folder's entries is among those found, or may be left out.
-spec fn has_every_site(found: [Folder], outer: Path, names: [Text], has_policy: Bool) -> Bool {
-  every name in names { accounts_for(found, outer, name, is_site(names), has_policy) }
+spec fn has_every_site(found: [Folder], outer: Path, names: [Text]) -> Bool {
+  every name in names { accounts_for(found, outer, name, is_site(names)) }
 }
 
-spec fn accounts_for(
-  found: [Folder],
-  outer: Path,
-  name: Str,
-  is_in_site: Bool,
-  has_policy: Bool,
-) -> Bool {
+spec fn accounts_for(found: [Folder], outer: Path, name: Str, is_in_site: Bool) -> Bool {
   entry = child_path(outer, name)
   name.starts_with(".")
     or is_found(found, entry)
     or was_plain_file(entry)
     or (is_site([name]) and was_unreachable(entry))
-    or (is_in_site and has_policy and name == "expect.txt" and was_unreachable(entry))
+    or (is_in_site
+      and name == "expect.txt"
+      and was_unreachable(entry)
+      and any folder in found { folder.path == entry })
     or (is_in_site and was_no_other_site(entry, outer))
 }
 
 // True if each site that was listed, at any depth, was found, and was searched unless it's a link.
-spec fn has_every_listed_site(found: [Folder], has_policy: Bool) -> Bool {
+spec fn has_every_listed_site(found: [Folder]) -> Bool {
   after io.list_names(path) returned names {
     if is_site(names) and not is_found_unsearchable(found, path) {
-      is_found(found, path) and (was_link(path) or has_every_site(found, path, names, has_policy))
+      is_found(found, path) and (was_link(path) or has_every_site(found, path, names))
     }
   }
 }
@@ -74,15 +73,17 @@ spec fn has_every_unlisted_folder(found: [Folder]) -> Bool {
 // Identifies a link, and the folder that it leads to, by whichever path they're reached.
 data Link { inode: Int, target_device: Int, target_inode: Int }
 
+// Fails if the entry can't be reached, as when it's a broken link.
+fn follow(entry: Folder) -> io.Stat { io.stat(entry.path) else fail io.error(entry.path, :missing) }
+
 // Returns the entry if it's a site, and then the sites inside it.
 fn sites_at(
   entry: Folder,
   outer: Folder,
   is_in_site: Bool,
-  has_policy: Bool,
   edit followed: Set<Link>,
 ) -> List<Folder> {
-  target = io.stat(entry.path) else fail io.error(entry.path, :missing)
+  target = follow(entry)
   if target.kind is :file or (is_in_site and target.kind is not :folder) { return [] }
   if is_in_site and io.is_same_file(entry.path, outer.path) { return [] }
 
@@ -104,34 +105,35 @@ fn sites_at(
     if not is_new { return [entry] }
   }
 
-  [entry] + sites_in(entry, names, has_policy, edit followed)
+  [entry] + sites_in(entry, names, edit followed)
 }
 
-fn sites_in(
-  outer: Folder,
-  names: [Text],
-  has_policy: Bool,
-  edit followed: Set<Link>,
-) -> List<Folder> {
-  claim has_every_site(result, outer.path, names, has_policy)
-  claim has_every_listed_site(result, has_policy), has_every_unlisted_folder(result)
+fn sites_in(outer: Folder, names: [Text], edit followed: Set<Link>) -> List<Folder> {
+  claim has_every_site(result, outer.path, names)
+  claim has_every_listed_site(result), has_every_unlisted_folder(result)
 
   is_in_site = names.any(name => is_site_file(name))
   var found = List<Folder>()
   for done, name in names {
     invariant every earlier in names[..done] {
-      accounts_for(found, outer.path, earlier, is_in_site, has_policy)
+      accounts_for(found, outer.path, earlier, is_in_site)
     }
 
-    invariant has_every_listed_site(found, has_policy), has_every_unlisted_folder(found)
+    invariant has_every_listed_site(found), has_every_unlisted_folder(found)
 
     if name.starts_with(".") { continue }
     entry = outer.child(name)
 
-    // What's wrong with a site's own file is reported when the site is read.
-    is_read = is_site_file(name) or (is_in_site and has_policy and name == own_expectations_file)
-    if is_read and (io.stat(entry.path) catch _ { none })?.kind != :folder { continue }
-    inner = sites_at(entry, outer, is_in_site, has_policy, edit followed) catch e {
+    // What's wrong with one of a site's three files is reported when the site is read.
+    if is_site_file(name) and (io.stat(entry.path) catch _ { none })?.kind != :folder { continue }
+    if is_in_site and name == own_expectations_file {
+      _ = follow(entry) catch e {
+        found.push(Folder { ..entry, search_error: e, is_own_expectations: true })
+        continue
+      }
+    }
+
+    inner = sites_at(entry, outer, is_in_site, edit followed) catch e {
       [Folder { ..entry, search_error: e }]
     }
 
@@ -142,22 +144,23 @@ fn sites_in(
 }
 
 // Returns each site ahead of those inside it. What can't be searched may have been a site, so it's
-// kept, and reading it will say what's wrong. With a policy, expect.txt is one of a site's files.
-pub fn find(top: Folder, has_policy: Bool = false) -> List<Folder> {
+// kept, and reading it will say what's wrong.
+pub fn find(top: Folder) -> List<Folder> {
+  require not top.is_own_expectations
   claim if succeeds {
     result.size > 0 and any io.list_names(listed) returned names {
-      listed == top.path and has_every_site(result, top.path, names, has_policy)
+      listed == top.path and has_every_site(result, top.path, names)
     }
   }
 
   claim if succeeds {
-    has_every_listed_site(result, has_policy) and has_every_unlisted_folder(result)
+    has_every_listed_site(result) and has_every_unlisted_folder(result)
   }
 
   names = io.list_names(top.path) catch e { fail Unreadable(top.name, "{e.reason}") }
   var found = List<Folder>(), followed = Set<Link>()
   if names.any(name => is_site_file(name)) { found.push(top) }
-  found.append(sites_in(top, names, has_policy, edit followed))
+  found.append(sites_in(top, names, edit followed))
   if found.is_empty() {
     fail Unreadable(
       top.name,

@@ -119,7 +119,8 @@ test "a broken link named expect.txt is reported once, as its site's fault if th
   file_details.make_symlink(system.any_path(target), "top/expect.txt")
   expect reported() == [("top", true), ("top/expect.txt", false)]
 
-  found = find(Folder { name: "top", path: "top" }, has_policy: true)
+  found = find(Folder { name: "top", path: "top" })
+    .filter(folder => not folder.is_reported_with_its_site(has_policy: true))
   expect found.map(folder => folder.name) == ["top"]
   expect found[0].read_site(policy: []) fails Unreadable { .. }
 }

@@ -32,7 +32,14 @@ pub fn Unreadable.new(name: Str, reason: Str) -> Unreadable {
 pub data Folder {
   name: Text,  // the path as the report shows it
   path: Path,
-  search_error: io.Error? = none,  // why it couldn't be searched for sites
+  search_error: io.Error? = none,     // why it couldn't be searched for sites
+  is_own_expectations: Bool = false,  // it's a site's expect.txt, and couldn't be reached
+}
+
+// A link that can't be followed may hide a site, so it has to count as unreadable, but only once.
+// If it's a site's expect.txt and there's a policy, reading that site already fails on it.
+pub fn Folder.is_reported_with_its_site(self, has_policy: Bool) -> Bool {
+  has_policy and @is_own_expectations
 }
 
 pub fn child_path(folder: Path, name: Str) -> Path { "{folder}/{name}" }
