@@ -70,6 +70,7 @@ pub fn audit(name: Str, site: Site, chosen: [Crawler], is_brief: Bool) -> Totals
   claim (result.proposed_warnings > 0) == has_proposed_warning(site)
   claim result.unreadable == 0
 
+  // Each crawler is compared just once.
   claim compare_all.calls.size == 1
   claim if chosen.is_empty() {
     compare_all(Edit(site), Edit(site).crawlers(), site.pages) called

@@ -90,11 +90,12 @@ fn compare(proposal: Edit, crawler: Crawler, outline: Outline?, edit cache: Cach
   claim result.other_changes
     == cache.listed.count(page => effect.flips(page) and not effect.meets(page))
   claim report.print_crawler.calls.size == 1
-  claim before report.print_crawler(unexpected: shown) {
+  claim before report.print_crawler(unexpected: shown, listed: shown_from) {
     any changes.find(old_version, new_version, searched) returned all {
       old_version == proposal.before.robots.rules_for(crawler)
         and new_version == proposal.after.robots.rules_for(crawler)
         and searched.listed == old cache.listed
+        and shown_from == searched.listed
         and shown == all.filter(change => not effect.meets(searched.listed[change.page_index]))
     }
   }

@@ -36,7 +36,7 @@ claim before audits.audit(name, site, _, _) {
 
 fn exit_code(totals: Totals) -> u8 {
   if totals.unreadable > 0 { return 2 }
-  if totals.has_departures() or totals.proposed_warnings > 0 { 1 } else { 0 }
+  if totals.other_changes > 0 or totals.unmet > 0 or totals.proposed_warnings > 0 { 1 } else { 0 }
 }
 
 fn report_unreadable(problem: Unreadable) -> Totals {
@@ -107,7 +107,6 @@ fn audit_folder(
   claim if policy is none { has_read_a_departure(chosen) == has_read_a_change(chosen) }
 
   found = search.find(top) catch problem { return report_unreadable(problem) }
-
   has_policy = policy is not none
   var totals = Totals {}
   for done, folder in found {

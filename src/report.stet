@@ -107,7 +107,9 @@ pub fn print_crawler(
   outline: Outline?,
 ) {
   claim print_changes.calls.size == 1
-  claim before print_changes(found: shown) { shown == unexpected }
+  claim before print_changes(found: shown, listed: shown_from) {
+    shown == unexpected and shown_from == listed
+  }
 
   if unexpected.size > 0 or unmet.size > 0 { print(1, heading(proposal, crawler)) }
   print_changes(proposal, crawler, unexpected, listed, outline)

@@ -28,7 +28,7 @@ pub fn Totals.add(edit self, more: Totals) {
 
 pub fn Totals.has_changes(self) -> Bool { @opened > 0 or @closed > 0 }
 
-pub fn Totals.has_departures(self) -> Bool { @other_changes > 0 or @unmet > 0 }
+pub spec fn Totals.has_departures(self) -> Bool { @other_changes > 0 or @unmet > 0 }
 
 pub fn Totals.summary(self) -> Text {
   var summary = "{@audited_sites.with_noun("site", "sites")} audited: "
