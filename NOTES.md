@@ -33,20 +33,18 @@ Where SPEC.md is silent, the program follows RFC 9309.
 - A line gets only the first of these warnings that applies: two fields, a path's wrong start, a `.` or `..` folder, a blank, a `%` that begins no escape.
 - A robots file of more than 512,000 bytes, counting any byte-order mark, gets one warning and is still judged whole. It's on the line that holds byte 512,001, after that line's other mistakes. A line's ending belongs to that line.
 - With no blank before it, `Host:` isn't taken for a second field. Nor is `Allow:` or `Sitemap:`, unless a blank, `/`, `*`, `http` or nothing follows it.
-- The warning that every listed page is closed comes after the other warnings. It's only for the proposed file, and only for `*`, Googlebot and Bingbot. It names the Disallow that matches the most pages, and the longest in a tie. It's dropped if every listed page is expected closed to that crawler, whatever `--crawler` says.
-- Warnings are shown for both files, whatever `--crawler` says. Those in old.txt don't affect the exit code.
+- The warning that every listed page is closed comes after the other warnings. It's only for the proposed file, and only for `*`, Googlebot and Bingbot. It names the Disallow that matches the most pages, and the longest in a tie. Whether an expectation drops it doesn't depend on `--crawler`.
+- Warnings are shown for both files, whatever `--crawler` says.
 - The rule that now decides a page is blamed if adding it alone would change the verdict, or if the edit's removals alone wouldn't. Otherwise the rule that used to decide is.
-- The summary counts a verdict for each page and crawler, so a page may count several times.
 - A page is judged by its path and query, with `.` and `..` resolved. Its scheme and host are ignored, and so is a fragment or comment, with the blanks before its `#`. What follows the `#` needn't be UTF-8, and a bad byte there is shown as U+FFFD.
 - A page that's listed twice is judged once, and /robots.txt is left out, since no rule applies to it.
 - A site can't be read if a file is missing or has a zero byte (as UTF-16 does), or if its page list is empty or has a line that isn't a page, such as a URL with a blank, comma or backslash in its host.
-- A named folder with none of the three files is a folder of sites, where only plain files and hidden names are skipped. A folder in it that has none of the three is reported as unreadable, and isn't searched, since that would break rule 7.
-- A link can't be followed out of the folder that it's in, so it's reported as unreadable unless it's named on the command line. That goes for a site's three files too.
+- A named folder with none of the three files is a folder of sites. A folder in it that has none of the three is reported as unreadable, and isn't searched, since that would break rule 7.
 - A link to a site is audited under the link's path as well, but a site's link to itself is skipped. If several paths lead to one link, the sites behind it are reported under the first.
 - A crawler that an expectation names is compared and counted by itself, even if that line matches no page. The report's `*` stands for the rest, so only lines with `*` apply to it. That goes for `--crawler '*'` and the warning about `*` too.
 - A change that contradicts its expectation is listed and counted twice: as a change, and as unmet.
 - An expectation's path needn't be UTF-8, as a rule's needn't.
 - A line of a site's own file matches a page even if later lines override it. One for /robots.txt matches none, since that page is left out.
-- An expect.txt that's a folder, or a link that can't be followed, is present, so with `--expect` its site is unreadable. An expect.txt in a folder of sites isn't read.
+- An expect.txt that's a folder, or a link that can't be followed, is present, so with `--expect` its site is unreadable.
 - Only the first fault in the `--expect` FILEs is reported.
 - An empty name counts in a folder's path, so `//` is a folder, and `/a//` is one inside `/a/`.
