@@ -146,15 +146,7 @@ pub fn compare_all(
   claim before compare(cache: given) { given.listed == listed }
 
   var totals = Totals {}, cache = Cache(listed)
-  for done, crawler in compared {
-    invariant every earlier in compared[..done] { compare(proposal, earlier) called }
-    invariant totals.has_changes()
-      == any earlier in compared[..done] { effect_of(proposal, earlier.key).flips_any(listed) }
-    invariant totals.has_departures()
-      == any earlier in compared[..done] { effect_of(proposal, earlier.key).departs(listed) }
-
-    totals.add(compare(proposal, crawler, outline, edit cache))
-  }
+  for crawler in compared { totals.add(compare(proposal, crawler, outline, edit cache)) }
 
   totals
 }

@@ -115,6 +115,7 @@ fn audit_folder(
       earlier.is_reported_with_its_site(has_policy) or Folder.read_site(earlier) called
     }
 
+    // No site's findings are left out of the totals.
     invariant sums_up(totals, chosen)
 
     if folder.is_reported_with_its_site(has_policy) { continue }
